@@ -1,0 +1,79 @@
+// A player's commands, and the timed strokes of the beam that carry them out.
+
+import ./travel { Nanoseconds, Point, Speed, can_travel, travel_time }
+
+pub type Action =
+  // Goes to the target with the beam switched off, whatever the command's intensity.
+  | move
+  // Draws a straight line to the target.
+  | line
+  // Goes to the target with the beam switched off, and shines there for the command's duration.
+  | dot
+
+pub data Command {
+  // The earliest that it may start, in nanoseconds since the display was made.
+  due: Int,
+  action: Action,
+  // The target on the grid, whose origin is at the bottom left. It may be off the screen.
+  x: i32,
+  y: i32,
+  // How strong the beam is, from 0 for off to 255 for full.
+  intensity: u8 = 255,
+  // In nanoseconds, how long a dot shines, or the least time that a move or a line takes.
+  duration: Int = 0,
+}
+
+pub data Speeds { draw: Speed, move: Speed }
+
+// A command with its place in time. From `start` to `arrival` the beam travels at a steady speed
+// from `from` to the command's target, and it stays there until `end`.
+pub data Stroke {
+  command: Command,
+  from: Point,
+  start: Nanoseconds,
+  arrival: Nanoseconds,
+  end: Nanoseconds,
+} where 0 <= command.due <= start <= arrival <= end
+
+pub fn Command.target(self) -> Point { Point { x: @x, y: @y } }
+
+fn Speeds.limit(self, action: Action) -> Speed {
+  match action {
+    :line => @draw
+    :move | :dot => @move
+  }
+}
+
+// Whether the stroke takes as long as the speed limit and its command call for, and no longer.
+pub spec fn Stroke.is_paced(self, speeds: Speeds) -> Bool {
+  limit = if @command.action is :line { speeds.draw } else { speeds.move }
+  stay = if @command.action is :dot { @command.duration } else { 0 }
+  can_travel(@from, @command.target(), limit, @arrival - @start)
+    and @end - @arrival == stay
+    and @end - @start >= @command.duration
+    and (@end - @start == @command.duration
+      or not can_travel(@from, @command.target(), limit, @arrival - @start - 1))
+}
+
+// Times a command for a beam that will be at `from`, with nothing to do, at `free_at`. Returns none
+// if it would end after the last time that an Int can hold.
+pub fn plan(command: Command, from: Point, free_at: Nanoseconds, speeds: Speeds) -> Stroke? {
+  require command.due >= 0, command.duration >= 0
+
+  claim if result is some(stroke) {
+    stroke.command == command and stroke.from == from and stroke.start == max(command.due, free_at)
+  }
+
+  claim if result is some(stroke) { stroke.is_paced(speeds) }
+
+  shortest = travel_time(from, command.target(), speeds.limit(command.action))
+  (trip, stay) = match command.action {
+    :move | :line => (max(shortest, command.duration), 0)
+    :dot => (shortest, command.duration)
+  }
+
+  start = max(command.due, free_at)
+  arrival = try start.checked_add(trip)
+  end = try arrival.checked_add(stay)
+  Stroke { command, from, start, arrival, end }
+}
