@@ -1,0 +1,164 @@
+// The beam's queue of strokes, which it works through one frame at a time.
+
+import ./stroke { Command, Speeds, Stroke, plan }
+import ./travel { Nanoseconds, Point }
+
+pub type Reason =
+  // Its `due` or its `duration` is below 0.
+  | negative_time
+  // It's due earlier than the command before it, which may be in an earlier batch.
+  | out_of_order
+  // It would end after the clock does, some 292 years in.
+  | past_end_of_clock
+
+// Why a batch was refused. `index` is the position in it of the first command that's at fault.
+pub data BadCommand { index: Int, reason: Reason }
+
+// The part of a stroke that falls in one frame.
+pub data Trace { stroke: Stroke, start: Nanoseconds, end: Nanoseconds }
+  where stroke.start <= start <= end <= stroke.end
+
+pub spec fn Trace.is_part_of(self, stroke: Stroke, frame_start: Int, frame_end: Int) -> Bool {
+  @stroke == stroke
+    and @start == max(stroke.start, frame_start)
+    and @end == min(stroke.end, frame_end)
+}
+
+pub type Beam {
+  pub readonly speeds: Speeds,
+  // The end of the last frame.
+  pub readonly now: Nanoseconds,
+  // The strokes that aren't finished, oldest first.
+  pub readonly queue: Deque<Stroke>,
+  // The stroke that the next one has to follow, whether or not it's finished.
+  pub readonly newest: Stroke,
+}
+  // The beam does one thing at a time, and never jumps.
+  claim every i in 1..@queue.size { precedes(@queue[i - 1], @queue[i]) }
+  claim every i in 1..@queue.size { @queue[i].from == @queue[i - 1].command.target() }
+  claim every stroke in @queue { stroke.end >= @now and stroke.is_paced(@speeds) }
+  claim if @queue.size == 0 { @newest.end <= @now } else { @newest == @queue[@queue.size - 1] }
+
+pub spec fn precedes(earlier: Stroke, later: Stroke) -> Bool {
+  earlier.end <= later.start and earlier.command.due <= later.command.due
+}
+
+// Whether `next` starts where `previous` ends, and as soon as it can. That's never before `now`,
+// since light in a frame that has already been shown would be lost.
+pub spec fn follows(next: Stroke, previous: Stroke, now: Int) -> Bool {
+  precedes(previous, next)
+    and next.from == previous.command.target()
+    and next.start == max(next.command.due, max(previous.end, now))
+}
+
+// The beam begins as if it had just been moved to the origin.
+pub fn Beam.new(speeds: Speeds) -> Beam {
+  command = Command { due: 0, action: :move, x: 0, y: 0 }
+  newest = Stroke { command, from: command.target(), start: 0, arrival: 0, end: 0 }
+  Beam { speeds, now: 0, queue: Deque(), newest }
+}
+
+// The earliest that another command could start.
+pub fn Beam.free_at(self) -> Nanoseconds { max(@now, @newest.end) }
+
+// Queues all of the commands, or else none of them.
+pub fn Beam.submit(edit self, commands: [Command]) fails BadCommand {
+  claim if fails { identical(self, old self) }
+  claim @now == old @now
+
+  // What was waiting stays as it was, and each command gets one stroke after that, in order.
+  spec waiting = old @queue.size
+  claim if succeeds { @queue.size == waiting + commands.size }
+  claim every i in 0..waiting { @queue[i] == (old @queue)[i] }
+  claim if succeeds {
+    every i, command in commands { @queue[waiting + i].command == command }
+  }
+
+  claim every i in waiting..@queue.size {
+    follows(@queue[i], if i == waiting { old @newest } else { @queue[i - 1] }, @now)
+  }
+
+  strokes = @plan_all(commands)
+  for at, stroke in strokes {
+    invariant @queue.items() == old @queue.items() + strokes[..at]
+
+    @queue.push_back(stroke)
+  }
+
+  @newest = strokes.last() else @newest
+}
+
+spec fn Beam.is_plan_for(self, strokes: [Stroke], commands: [Command]) -> Bool {
+  strokes.size == commands.size and every j, stroke in strokes {
+    stroke.command == commands[j]
+      and stroke.is_paced(@speeds)
+      and follows(stroke, if j == 0 { @newest } else { strokes[j - 1] }, @now)
+  }
+}
+
+fn Beam.plan_all(self, commands: [Command]) -> List<Stroke> fails BadCommand {
+  claim if succeeds { @is_plan_for(result, commands) }
+
+  var strokes = List<Stroke>(), previous = @newest
+  for index, command in commands {
+    invariant @is_plan_for(strokes, commands[..index])
+    invariant previous == if index == 0 { @newest } else { strokes[index - 1] }
+
+    if command.due < 0 or command.duration < 0 { fail BadCommand { index, reason: :negative_time } }
+
+    // Such a command would have to be drawn either out of turn or later than the player meant.
+    if command.due < previous.command.due { fail BadCommand { index, reason: :out_of_order } }
+
+    previous = plan(command, previous.command.target(), max(@now, previous.end), @speeds)
+      else fail BadCommand { index, reason: :past_end_of_clock }
+    strokes.push(previous)
+  }
+
+  strokes
+}
+
+// Runs the beam up to `until`, and returns what it did on the way.
+pub fn Beam.advance(edit self, until: Nanoseconds) -> List<Trace> {
+  require until >= @now
+
+  claim @now == until
+
+  // Each stroke that has begun is traced once, in order, for just the time that's in this frame.
+  spec waiting = old @queue.items()
+  claim result.size <= waiting.size
+  claim every i, stroke in waiting { (i < result.size) == (stroke.start <= until) }
+  claim every i, trace in result { trace.is_part_of(waiting[i], old @now, until) }
+
+  // A stroke leaves the queue when it's finished, and not before.
+  claim @queue.size <= waiting.size and @queue.items() == waiting[waiting.size - @queue.size..]
+  claim every i, stroke in waiting { (i < waiting.size - @queue.size) == (stroke.end <= until) }
+
+  var traces = List<Trace>()
+  while @queue.first() is some(stroke) and stroke.end <= until {
+    invariant traces.size <= waiting.size and @queue.items() == waiting[traces.size..]
+    invariant every i, trace in traces {
+      waiting[i].end <= until and trace.is_part_of(waiting[i], @now, until)
+    }
+
+    traces.push(Trace { stroke, start: max(stroke.start, @now), end: stroke.end })
+    @queue.pop_front()
+  }
+
+  proof precedes_the_rest(waiting, traces.size)
+  if @queue.first() is some(stroke) and stroke.start <= until {
+    traces.push(Trace { stroke, start: max(stroke.start, @now), end: until })
+  }
+
+  @now = until
+  traces
+}
+
+proof fn precedes_the_rest(strokes: [Stroke], at: Int) {
+  require at >= 0
+  require every i in 1..strokes.size { precedes(strokes[i - 1], strokes[i]) }
+
+  claim every i in at + 1..strokes.size { precedes(strokes[at], strokes[i]) }
+  decreases strokes.size - at
+
+  if at + 1 < strokes.size { precedes_the_rest(strokes, at + 1) }
+}
