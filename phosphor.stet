@@ -1,7 +1,76 @@
-// Simulates the moving beam and the fading glow of an early line-drawing display.
+// Simulates the moving beam and the fading glow of an early line-drawing display. The player
+// submits timed commands, and advances the display to the end of each of its own frames.
 
-import ./src/beam
-import ./src/stroke
+import ./src/beam { BadCommand, Beam }
+import ./src/settings { BadSetting, Settings }
+import ./src/stroke { Command, Speeds }
+import ./src/travel { Nanoseconds }
 
-pub type Command = stroke.Command
-pub type BadCommand = beam.BadCommand
+// One display, whose clock starts at 0 and counts nanoseconds.
+pub type Display { beam: Beam, refresh_period: Nanoseconds }
+
+// How the drawing went during one frame.
+pub data Report {
+  // How many commands were finished in this frame.
+  finished: Int,
+  // How many are left, including one that's partly drawn and those that aren't due yet.
+  pending: Int,
+  // The longest that any of those commands had been due and unfinished, in nanoseconds.
+  lag: Int,
+  // Whether the lag is longer than the refresh period.
+  is_behind: Bool,
+}
+
+pub type BadFrame =
+  // A frame has to end later than the one before it.
+  | not_later
+
+// The settings of a generic display that's refreshed 60 times a second.
+export fn default_settings() -> Settings { Settings {} }
+
+// Makes a display whose beam is switched off, at the origin.
+export fn Display.new(settings: Settings) -> Display fails BadSetting {
+  claim if succeeds {
+    result.refresh_period == settings.refresh_period
+      and result.beam.speeds.draw == settings.draw_speed
+      and result.beam.speeds.move == settings.move_speed
+  }
+
+  settings.check()
+  speeds = Speeds { draw: settings.draw_speed, move: settings.move_speed }
+  Display { beam: Beam.new(speeds), refresh_period: settings.refresh_period }
+}
+
+// Queues commands behind those that are waiting. If one is refused, none of them is queued.
+export fn Display.submit(edit self, commands: [Command]) fails BadCommand { @beam.submit(commands) }
+
+// When the beam will have finished all that was submitted, or the end of the last frame if that's
+// later. A player can hold its emulated machine until then, as the real display would have.
+export fn Display.free_at(self) -> Int { @beam.free_at() }
+
+// Runs one frame, from the end of the last one up to `until`. A refused call changes nothing.
+export fn Display.advance(edit self, until: Int) -> Report fails BadFrame {
+  claim fails == (until <= old @beam.now)
+  claim if fails { identical(self, old self) }
+
+  // No command goes missing.
+  claim if succeeds {
+    result.pending == @beam.queue.size and result.finished + result.pending == old @beam.queue.size
+  }
+
+  // It's behind just if some command missed its deadline, and that deadline has passed.
+  claim if succeeds {
+    result.is_behind == any stroke in old @beam.queue {
+      deadline = stroke.command.due + @refresh_period
+      stroke.end > deadline and until > deadline
+    }
+  }
+
+  if until <= @beam.now { fail :not_later }
+
+  waiting = @beam.queue.size
+  lag = @beam.lag_by(until)
+  _ = @beam.advance(until)
+  pending = @beam.queue.size
+  Report { finished: waiting - pending, pending, lag, is_behind: lag > @refresh_period }
+}

@@ -153,6 +153,28 @@ pub fn Beam.advance(edit self, until: Nanoseconds) -> List<Trace> {
   traces
 }
 
+// The longest that a command in the queue will have been due and unfinished, by the time `until`.
+pub fn Beam.lag_by(self, until: Nanoseconds) -> Nanoseconds {
+  claim every stroke in @queue { min(stroke.end, until) - stroke.command.due <= result }
+  claim result == 0
+    or any stroke in @queue { min(stroke.end, until) - stroke.command.due == result }
+
+  var lag: Nanoseconds = 0
+  for at, stroke in @queue {
+    invariant every i in 0..at { min(@queue[i].end, until) - @queue[i].command.due <= lag }
+    invariant lag == 0
+      or any i in 0..at { min(@queue[i].end, until) - @queue[i].command.due == lag }
+
+    lag = max(lag, min(stroke.end, until) - stroke.command.due)
+
+    // The strokes behind an unfinished one haven't been due for as long.
+    proof precedes_the_rest(@queue.items(), at)
+    if stroke.end > until { break }
+  }
+
+  lag
+}
+
 proof fn precedes_the_rest(strokes: [Stroke], at: Int) {
   require at >= 0
   require every i in 1..strokes.size { precedes(strokes[i - 1], strokes[i]) }

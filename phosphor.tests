@@ -1,0 +1,63 @@
+const millisecond = 1_000_000
+
+fn new_display(settings: Settings = Settings {}) -> Display { Display.new(settings) }
+
+// Lines to and fro along the bottom edge, which take a millisecond each.
+fn sweeps(count: Size, due: Int) -> List<Command> {
+  List.filled_by(count, i => Command {
+    due,
+    action: :line,
+    x: if i % 2 == 0 { 1000 } else { 0 },
+    y: 0,
+  })
+}
+
+test "a picture that takes exactly one refresh isn't behind" {
+  var display = new_display(Settings { refresh_period: 10 * millisecond })
+  display.submit(sweeps(10, 0))
+  expect display.advance(16 * millisecond)
+    == Report { finished: 10, pending: 0, lag: 10 * millisecond, is_behind: false }
+}
+
+test "a longer picture is behind from its deadline until the frame that finishes it" {
+  var display = new_display(Settings { refresh_period: 25 * millisecond })
+  display.submit(sweeps(30, 0))
+  expect display.free_at() == 30 * millisecond
+
+  deadline = 25 * millisecond
+  expect display.advance(deadline)
+    == Report { finished: 25, pending: 5, lag: deadline, is_behind: false }
+  expect display.advance(deadline + 1)
+    == Report { finished: 0, pending: 5, lag: deadline + 1, is_behind: true }
+  expect display.advance(50 * millisecond)
+    == Report { finished: 5, pending: 0, lag: 30 * millisecond, is_behind: true }
+  expect display.advance(60 * millisecond)
+    == Report { finished: 0, pending: 0, lag: 0, is_behind: false }
+}
+
+test "commands that aren't due yet are pending, and not behind" {
+  var display = new_display()
+  display.submit(sweeps(100, 900 * millisecond))
+  expect display.advance(800 * millisecond)
+    == Report { finished: 0, pending: 100, lag: 0, is_behind: false }
+}
+
+test "a command that's submitted long after it was due is behind" {
+  var display = new_display()
+  _ = display.advance(100 * millisecond)
+  display.submit(sweeps(1, 0))
+  expect display.advance(110 * millisecond)
+    == Report { finished: 1, pending: 0, lag: 101 * millisecond, is_behind: true }
+}
+
+test "time only goes forward" {
+  var display = new_display()
+  _ = display.advance(5)
+  expect display.advance(each(5, 4, -1, Int.min_value())) fails :not_later
+}
+
+test "bad settings are refused by name" {
+  expect new_display(Settings { draw_speed: 0 }) fails :speed
+  expect new_display(Settings { move_speed: -1 }) fails :speed
+  expect new_display(Settings { refresh_period: 0 }) fails :refresh_period
+}
