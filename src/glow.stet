@@ -1,0 +1,22 @@
+// How one kind of glow fades. The beam charges the phosphor, which gives the charge off as light at
+// a rate that's in proportion to what's left.
+
+// The time in which a glow fades to 1/e, in nanoseconds.
+pub type Decay = Int where it >= 1
+
+// What becomes of a charge by the end of a frame, as two shares that add up to 1.
+pub data Fading { shown: F64, kept: F64 }
+
+// For a charge that was already there, `time` before the frame's end.
+pub fn fading(decay: Decay, time: F64) -> Fading {
+  exponent = -time / F64(decay)
+  Fading { shown: -exponent.expm1(), kept: exponent.exp() }
+}
+
+// For a charge that arrives evenly over `duration`, which ends `time_left` before the frame does.
+pub fn fading_of_pulse(decay: Decay, duration: F64, time_left: F64) -> Fading {
+  decays = duration / F64(decay)
+  kept_at_its_end = if decays > 0.0 { -(-decays).expm1() / decays } else { 1.0 }
+  kept = kept_at_its_end * (-time_left / F64(decay)).exp()
+  Fading { shown: 1.0 - kept, kept }
+}
