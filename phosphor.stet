@@ -2,12 +2,13 @@
 // submits timed commands, and advances the display to the end of each of its own frames.
 
 import ./src/beam { BadCommand, Beam }
+import ./src/screen { Frame, Light, Screen }
 import ./src/settings { BadSetting, Settings }
 import ./src/stroke { Command, Speeds }
 import ./src/travel { Nanoseconds }
 
 // One display, whose clock starts at 0 and counts nanoseconds.
-pub type Display { beam: Beam, refresh_period: Nanoseconds }
+pub type Display { beam: Beam, screen: Screen, refresh_period: Nanoseconds }
 
 // How the drawing went during one frame.
 pub data Report {
@@ -25,10 +26,14 @@ pub type BadFrame =
   // A frame has to end later than the one before it.
   | not_later
 
+pub type BadBuffer =
+  // The image doesn't fit in it.
+  | too_small
+
 // The settings of a generic display that's refreshed 60 times a second.
 export fn default_settings() -> Settings { Settings {} }
 
-// Makes a display whose beam is switched off, at the origin.
+// Makes a dark display whose beam is switched off, at the origin.
 export fn Display.new(settings: Settings) -> Display fails BadSetting {
   claim if succeeds {
     result.refresh_period == settings.refresh_period
@@ -36,9 +41,13 @@ export fn Display.new(settings: Settings) -> Display fails BadSetting {
       and result.beam.speeds.move == settings.move_speed
   }
 
-  settings.check()
+  if settings.fault() is some(fault) { fail fault }
   speeds = Speeds { draw: settings.draw_speed, move: settings.move_speed }
-  Display { beam: Beam.new(speeds), refresh_period: settings.refresh_period }
+  Display {
+    beam: Beam.new(speeds),
+    screen: Screen.new(settings),
+    refresh_period: settings.refresh_period,
+  }
 }
 
 // Queues commands behind those that are waiting. If one is refused, none of them is queued.
@@ -70,7 +79,17 @@ export fn Display.advance(edit self, until: Int) -> Report fails BadFrame {
 
   waiting = @beam.queue.size
   lag = @beam.lag_by(until)
-  _ = @beam.advance(until)
+  frame = Frame { start: @beam.now, end: until }
+  @screen.fade(frame)
+  for trace in @beam.advance(until) { @screen.expose(trace, frame) }
+
   pending = @beam.queue.size
   Report { finished: waiting - pending, pending, lag, is_behind: lag > @refresh_period }
+}
+
+// Writes the average light of each pixel over the last frame, row by row from the top left.
+export fn Display.read_light(self, edit image: [Light]) fails BadBuffer {
+  pixels = @screen.across.pixels * @screen.up.pixels
+  if image.size < pixels { fail :too_small }
+  for pixel in 0..pixels { image[pixel] = @screen.light(pixel) }
 }

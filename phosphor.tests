@@ -1,6 +1,11 @@
+import ./src/settings { Glow }
+
 const millisecond = 1_000_000
 
-fn new_display(settings: Settings = Settings {}) -> Display { Display.new(settings) }
+// These tests don't look at the image, so it's a small one.
+fn new_display(settings: Settings = Settings {}) -> Display {
+  Display.new(Settings { ..settings, image_width: 8, image_height: 8 })
+}
 
 // Lines to and fro along the bottom edge, which take a millisecond each.
 fn sweeps(count: Size, due: Int) -> List<Command> {
@@ -60,4 +65,29 @@ test "bad settings are refused by name" {
   expect new_display(Settings { draw_speed: 0 }) fails :speed
   expect new_display(Settings { move_speed: -1 }) fails :speed
   expect new_display(Settings { refresh_period: 0 }) fails :refresh_period
+  expect Display.new(Settings { image_width: 0 }) fails :image_size
+  expect Display.new(Settings { image_height: 16_385 }) fails :image_size
+  expect new_display(Settings { grid_height: 0 }) fails :grid_size
+  for spot_width in [0.0, 1025.0, F64.nan()] {
+    expect new_display(Settings { spot_width }) fails :spot_width
+  }
+
+  for brightness in [-1.0, F64.nan()] {
+    expect new_display(Settings { brightness }) fails :brightness
+  }
+
+  for brightness in [1e30, F64.infinity()] {
+    expect new_display(Settings { brightness }) fails :too_bright
+  }
+
+  glow = default_settings().slow
+  expect new_display(Settings { fast: Glow { ..glow, decay: 0 } }) fails :decay
+  for blue in [F32(-0.1), 1.1, F32.nan()] {
+    expect new_display(Settings { slow: Glow { ..glow, blue } }) fails :color
+  }
+}
+
+test "a buffer that's too small is refused" {
+  var image = List.filled(63, Light { red: 0.0, green: 0.0, blue: 0.0 })
+  expect new_display().read_light(edit image) fails :too_small
 }

@@ -1,8 +1,9 @@
 // One direction of the image: where the grid falls on its pixels, and how the beam's spot spreads
 // over them. The spot is a Gaussian, so its two directions can be worked out apart and multiplied.
 
-// How many places between one pixel and the next have their own row of weights.
-const phases = 64
+// How many places between one pixel and the next have their own row of weights. Rounding to these
+// makes a line slightly uneven, by about a part in a thousand.
+const phases = 256
 
 // The spot is cut off this many standard deviations from its center.
 const cutoff = 4.0

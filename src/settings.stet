@@ -1,23 +1,78 @@
 // What a player says about the display that it wants.
 
+// The most pixels along one side of the image, which is as much as a GPU's texture usually holds.
+// An image of this size both ways takes 4 GiB.
+export const max_image_side = 16_384
+
+// One of the two kinds of light that the phosphor gives off.
+pub data Glow {
+  // The time in which it fades to 1/e, in nanoseconds. Fading to a tenth takes 2.3 times as long.
+  decay: Int,
+  // Its color and its strength over its whole life, in linear light from 0 to 1.
+  red: F32,
+  green: F32,
+  blue: F32,
+}
+
 // Describes a display. Start from `default_settings`, and change what differs.
 pub data Settings {
+  // The size of the image, in pixels.
+  image_width: Int = 1024,
+  image_height: Int = 1024,
+  // How much of the grid is on the screen. It's stretched to fill the image.
+  grid_width: i32 = 1024,
+  grid_height: i32 = 1024,
   // The beam's top speed while it draws a line, in grid units per second.
   draw_speed: Int = 1_000_000,
   // Its top speed during a move, or on the way to a dot.
   move_speed: Int = 4_000_000,
   // The time that the software allows for one picture, in nanoseconds.
   refresh_period: Int = 16_666_667,
+  // The width of the beam's spot at half of its peak, in grid units.
+  spot_width: F64 = 2.0,
+  // The average light in the middle of a line that's drawn once in each refresh period, at full
+  // intensity and speed. Each glow's color is multiplied by it.
+  brightness: F64 = 2.0,
+  // By default, a blue flash and a yellow-green afterglow.
+  fast: Glow = Glow { decay: 4_000_000, red: 0.2, green: 0.35, blue: 0.9 },
+  slow: Glow = Glow { decay: 200_000_000, red: 0.35, green: 0.55, blue: 0.03 },
 }
 
 // The setting that was refused, and what it has to be.
 pub type BadSetting =
+  // Both sides are from 1 to `max_image_side`.
+  | image_size
+  // Both sides are at least 1.
+  | grid_size
   // Both speeds are at least 1.
   | speed
   // At least 1.
   | refresh_period
+  // Above 0, and no more than either side of the grid.
+  | spot_width
+  // At least 0.
+  | brightness
+  // At least 1, for both glows.
+  | decay
+  // From 0 to 1, for each color of both glows.
+  | color
+  // Together, the settings let more light build up in a pixel than a float can hold.
+  | too_bright
 
-pub fn Settings.check(self) fails BadSetting {
-  if @draw_speed < 1 or @move_speed < 1 { fail :speed }
-  if @refresh_period < 1 { fail :refresh_period }
+pub fn Settings.fault(self) -> BadSetting? {
+  if not (1 <= @image_width <= max_image_side and 1 <= @image_height <= max_image_side) {
+    return :image_size
+  }
+
+  if @grid_width < 1 or @grid_height < 1 { return :grid_size }
+  if @draw_speed < 1 or @move_speed < 1 { return :speed }
+  if @refresh_period < 1 { return :refresh_period }
+  if not 0.0 < @spot_width <= F64(min(@grid_width, @grid_height)) { return :spot_width }
+  if not @brightness >= 0.0 { return :brightness }
+  @fast.fault() else @slow.fault()
+}
+
+fn Glow.fault(self) -> BadSetting? {
+  if @decay < 1 { return :decay }
+  if [@red, @green, @blue].all(level => 0.0 <= level <= 1.0) { none } else { :color }
 }

@@ -1,0 +1,179 @@
+// The phosphor behind each pixel: the beam charges it, and it gives off light as it fades.
+
+import arrays
+import math { tau }
+import ./axis { Axis }
+import ./beam { Trace }
+import ./glow { fading, fading_of_pulse }
+import ./settings { BadSetting, Glow, Settings }
+import ./travel { Nanoseconds, Point, nanoseconds_per_second }
+
+// For each glow, a pixel has the average light that it showed in the latest frame, and the charge
+// that it kept for later ones. A charge is light times nanoseconds. It's an array so that one
+// vector instruction can add to all four.
+type Cell = [F32; 4]
+const fast_light = 0
+const slow_light = 1
+const fast_charge = 2
+const slow_charge = 3
+
+// A smaller charge is dropped. It couldn't be seen even if it all came out in one nanosecond, and
+// would otherwise fade into the subnormal floats, which many processors are slow at.
+const least_charge: F32 = 1e-12
+
+// This leaves an F32 plenty of room for rounding.
+const most_charge = 1e36
+
+// A Gaussian's width at half of its peak, in standard deviations.
+const deviations_per_width = 2.354820045
+
+// A line is drawn as a row of spots, at most this many standard deviations apart.
+const spot_spacing = 1.25
+
+pub data Frame { start: Nanoseconds, end: Nanoseconds } where start < end
+
+// A color in linear light, which has no upper limit.
+pub data Light { red: F32, green: F32, blue: F32 }
+
+pub type Screen {
+  pub readonly across: Axis,
+  pub readonly up: Axis,
+  fast: Glow,
+  slow: Glow,
+  // The charge that the beam delivers in a nanosecond, at full intensity.
+  power: F64,
+  // Row by row, from the top.
+  cells: List<Cell>,
+} where cells.size == across.pixels * up.pixels
+
+pub fn Screen.new(settings: Settings) -> Screen fails BadSetting {
+  require settings.fault() is none
+
+  deviation = settings.spot_width / deviations_per_width
+  across = Axis.new(settings.grid_width, settings.image_width, deviation)
+  up = Axis.new(settings.grid_height, settings.image_height, deviation)
+
+  // In one refresh, the beam has to light a line of this length and width to `brightness`.
+  length = F64(settings.draw_speed) * F64(settings.refresh_period) / F64(nanoseconds_per_second)
+  width = deviation * tau.sqrt()
+  power = settings.brightness * length * width * across.pixels_per_unit * up.pixels_per_unit
+  if not power * F64(max(settings.fast.decay, settings.slow.decay)) <= most_charge {
+    fail :too_bright
+  }
+
+  cells = List.filled(across.pixels * up.pixels, [F32(0); 4])
+  Screen { across, up, fast: settings.fast, slow: settings.slow, power, cells }
+}
+
+// Begins a frame with the light that earlier frames left behind.
+pub simd fn Screen.fade(edit self, frame: Frame) {
+  time = F64(frame.end - frame.start)
+  (fast, slow) = (fading(@fast.decay, time), fading(@slow.decay, time))
+  shares = [F32(fast.shown / time), F32(slow.shown / time), F32(fast.kept), F32(slow.kept)]
+
+  for edit cell in @cells {
+    charges = [cell[fast_charge], cell[slow_charge], cell[fast_charge], cell[slow_charge]]
+    for k in 0..4 {
+      cell[k] = if charges[k] < least_charge { 0.0 } else { charges[k] * shares[k] }
+    }
+  }
+}
+
+// Adds what the beam did to the frame that `fade` began.
+pub fn Screen.expose(edit self, trace: Trace, frame: Frame) {
+  claim if is_switched_off(trace) { identical(self, old self) }
+
+  stroke = trace.stroke
+  (to, intensity) = (stroke.command.target(), stroke.command.intensity)
+  glide = match stroke.command.action {
+    :move => return
+    :line => Glide { from: stroke.from, to, start: stroke.start, end: stroke.arrival, intensity }
+    :dot => Glide { from: to, to, start: stroke.arrival, end: stroke.end, intensity }
+  }
+
+  (start, end) = (max(trace.start, glide.start), min(trace.end, glide.end))
+  if intensity > 0 and start < end { @draw(glide, start, end, frame) }
+}
+
+pub spec fn is_switched_off(trace: Trace) -> Bool {
+  command = trace.stroke.command
+  command.action is :move
+    or command.intensity == 0
+    or (command.action is :dot and trace.end <= trace.stroke.arrival)
+}
+
+// The part of a stroke in which the beam is switched on.
+data Glide { from: Point, to: Point, start: Nanoseconds, end: Nanoseconds, intensity: u8 }
+
+// Draws the part of a glide from `start` to `end`. The spots are laid out along the whole glide,
+// each with an equal share of its time, so that a frame's end leaves no seam in a line.
+fn Screen.draw(edit self, glide: Glide, start: Nanoseconds, end: Nanoseconds, frame: Frame) {
+  (from_x, to_x) = (@across.position(glide.from.x), @across.position(glide.to.x))
+  (from_y, to_y) = (@up.position(glide.from.y), @up.position(glide.to.y))
+  length = ((to_x - from_x) / @across.deviation).hypot((to_y - from_y) / @up.deviation)
+  spots = max((length / spot_spacing).ceil(), 1.0)
+  time_per_spot = F64(glide.end - glide.start) / spots
+
+  // Times count from the start of the glide, so that they stay precise however late the clock is.
+  (first_time, last_time) = (F64(start - glide.start), F64(end - glide.start))
+  frame_end = F64(frame.end - glide.start)
+
+  // A line may run far off the screen, so only the spots that can touch it are visited.
+  (enters_x, leaves_x) = @across.visible_part(from_x, to_x)
+  (enters_y, leaves_y) = @up.visible_part(from_y, to_y)
+  first = max(first_time / time_per_spot, max(enters_x, enters_y) * spots).floor()
+  last = min(min(last_time / time_per_spot, min(leaves_x, leaves_y) * spots).ceil(), spots)
+  if first >= last { return }
+
+  power = @power * F64(glide.intensity) / 255.0
+  for spot in spot_number(first)..spot_number(last) {
+    leaves_at = min(F64(spot + 1) * time_per_spot, last_time)
+    duration = leaves_at - max(F64(spot) * time_per_spot, first_time)
+    if duration <= 0.0 { continue }  // Rounding brought in a spot from a neighboring frame.
+
+    way = (F64(spot) + 0.5) / spots
+    pulse = @pulse(power, duration, frame_end - leaves_at, frame)
+    @stamp(from_x + way * (to_x - from_x), from_y + way * (to_y - from_y), pulse)
+  }
+}
+
+fn spot_number(whole: F64) -> Int {
+  whole.to_int() else panic("the longest line has fewer than 2^48 spots")
+}
+
+// What the beam adds by shining for `duration`, until `time_left` before the end of the frame.
+fn Screen.pulse(self, power: F64, duration: F64, time_left: F64, frame: Frame) -> Cell {
+  charge = power * duration
+  light = charge / F64(frame.end - frame.start)
+  fast = fading_of_pulse(@fast.decay, duration, time_left)
+  slow = fading_of_pulse(@slow.decay, duration, time_left)
+  [
+    F32(light * fast.shown),
+    F32(light * slow.shown),
+    F32(charge * fast.kept),
+    F32(charge * slow.kept),
+  ]
+}
+
+// Shares a pulse among the pixels under the spot.
+simd fn Screen.stamp(edit self, x: F64, y: F64, pulse: Cell) {
+  (columns, rows) = (@across.footprint(x), @up.footprint(y))
+  for j, row_weight in rows.weights {
+    at = (@up.pixels - 1 - rows.first - j) * @across.pixels + columns.first
+    edit row = @cells[at..at + columns.weights.size]
+    share = arrays.map(pulse, part => part * row_weight)
+    for i, weight in columns.weights {
+      for k in 0..4 { row[i][k] += share[k] * weight }
+    }
+  }
+}
+
+// The average light of a pixel in the latest frame. Pixels are counted row by row, from the top.
+pub inline fn Screen.light(self, pixel: Int) -> Light {
+  (fast, slow) = (@cells[pixel][fast_light], @cells[pixel][slow_light])
+  Light {
+    red: fast * @fast.red + slow * @slow.red,
+    green: fast * @fast.green + slow * @slow.green,
+    blue: fast * @fast.blue + slow * @slow.blue,
+  }
+}

@@ -1,0 +1,45 @@
+// A small display for tests to measure, with one pixel to each grid unit.
+
+import ../phosphor { Display }
+import ../src/screen { Light }
+import ../src/settings { Glow, Settings }
+import ../src/stroke { Command }
+
+pub const width = 32
+pub const height = 24
+
+// Its fast glow is red and its slow one green, so that they can be told apart. It draws a unit in
+// 10 ns, and moves one in 2.
+pub const small = Settings {
+  image_width: width,
+  image_height: height,
+  grid_width: width,
+  grid_height: height,
+  draw_speed: 100_000_000,
+  move_speed: 500_000_000,
+  refresh_period: 1000,
+  spot_width: 2.0,
+  brightness: 1.0,
+  fast: Glow { decay: 50, red: 1.0, green: 0.0, blue: 0.0 },
+  slow: Glow { decay: 2000, red: 0.0, green: 1.0, blue: 0.0 },
+}
+
+pub const black = Light { red: 0.0, green: 0.0, blue: 0.0 }
+
+pub data Photo { pixels: List<Light> }
+
+// Runs a frame, and returns its image.
+pub fn photograph(edit display: Display, until: Int) -> Photo {
+  _ = display.advance(until)
+  var pixels = List.filled(width * height, black)
+  display.read_light(edit pixels)
+  Photo { pixels }
+}
+
+// The light at a place on the grid.
+pub fn Photo.at(self, x: Int, y: Int) -> Light { @pixels[(height - 1 - y) * width + x] }
+
+// A level line from x = 4 to 28, which takes 240 ns once the beam is there.
+pub fn level_line(y: i32, due: Int = 0) -> List<Command> {
+  [Command { due, action: :move, x: 4, y }, Command { due, action: :line, x: 28, y }]
+}
