@@ -1,4 +1,5 @@
 import ../phosphor { Display }
+import ../src/settings { Settings }
 import ../src/stroke { Action, Command }
 import ./helpers { Photo, black, level_line, photograph, small }
 
@@ -28,4 +29,98 @@ test "the way to a dot is dark" {
   photo = first_frame([Command { due: 0, action: :dot, x: 20, y: 20, duration: 30 }])
   expect photo.at(20, 20).red > 1.0
   for i in 0..=16 { expect photo.at(i, i) == black }
+}
+
+test "a line is brighter if it's stronger, slower or drawn twice" {
+  [move, line] = level_line(5) else panic("a line has two commands")
+  expect first_frame([move, Command { ..line, intensity: 51 }]).at(16, 5).red.is_near(0.2, 0.001)
+  expect first_frame([move, Command { ..line, duration: 480 }]).at(16, 5).red.is_near(2.0, 0.01)
+  expect first_frame([move, line, move, line]).at(16, 5).red.is_near(2.0, 0.01)
+}
+
+test "the fast glow is gone while the slow one trails" {
+  var display = Display.new(small)
+  display.submit(level_line(5))
+  _ = display.advance(2000)
+  earlier = photograph(edit display, 4000).at(16, 5)
+  later = photograph(edit display, 6000).at(16, 5)
+  expect earlier.red < 1e-9 and earlier.green > 0.1
+  expect (later.green / earlier.green).is_near(0.36788, 1e-4)
+
+  _ = display.advance(200_000)
+  expect photograph(edit display, 201_000).pixels.all(light => light == black)
+}
+
+test "a line that's refreshed builds up to its full afterglow" {
+  var display = Display.new(small), levels = List<F32>()
+  for refresh in 0..20 {
+    display.submit(level_line(5, due: refresh * 1000))
+    levels.push(photograph(edit display, (refresh + 1) * 1000).at(16, 5).green)
+  }
+
+  expect levels[0] < 0.4 and levels.is_sorted() and levels[19].is_near(1.0, 0.005)
+}
+
+// Asks for a picture at each of twelve refreshes, and marks the frames in which its first line
+// flashes. Each of its lines takes 288 ns, with the move back.
+fn flashes(lines: Int) -> Text {
+  var display = Display.new(small), marks = ""
+  for refresh in 0..12 {
+    for line in 0..lines {
+      display.submit(level_line(if line == 0 { 5 } else { 12 }, due: refresh * 1000))
+    }
+
+    marks.push(
+      if photograph(edit display, (refresh + 1) * 1000).at(16, 5).red > 0.5 { '#' } else { '.' }
+    )
+  }
+
+  marks
+}
+
+test "a simple picture is steady, and one that's too complex flickers" {
+  expect flashes(3) == "############"
+  expect flashes(7) == "#.#.#.#.#.#."
+  expect flashes(14) == "#...#...#..."
+}
+
+test "each line of a picture that takes many refreshes gives all of its light" {
+  var display = Display.new(small), totals = [F32(0); 4]
+  for line in 0..40 { display.submit(level_line(i32(3 + line % 4 * 5))) }
+  for frame in 1..=13 {
+    photo = photograph(edit display, frame * 1000)
+    for row in 0..4 { totals[row] += photo.at(16, 3 + row * 5).red }
+  }
+
+  expect totals.all(total => total.is_near(10.0, 0.05))
+}
+
+test "a frame shows only as much of a line as has been drawn" {
+  var display = Display.new(small)
+  display.submit(level_line(5))
+  photo = photograph(edit display, 130)
+  expect photo.at(12, 5).red > 1.0 and photo.at(21, 5) == black
+}
+
+test "a line from far off the screen is drawn where it crosses" {
+  var display = Display.new(small)
+  display.submit([Command { due: 0, action: :move, x: i32.min_value(), y: 5 }])
+  reaches_screen = display.free_at() + 10 * (1 << 31)
+  display.submit([Command { due: 0, action: :line, x: i32.max_value(), y: 5 }])
+
+  expect photograph(edit display, reaches_screen - 100).pixels.all(light => light == black)
+  photo = photograph(edit display, reaches_screen + 900)
+  for x in 0..32 {
+    expect photo.at(x, 5).red.is_near(1.0, 0.005) and photo.at(x, 9) == black
+  }
+
+  expect display.advance(Int.max_value()).finished == 1
+}
+
+test "a line keeps its brightness and place when the grid is stretched" {
+  var display = Display.new(Settings { ..small, grid_width: 40, grid_height: 8 })
+  display.submit(level_line(2))
+  photo = photograph(edit display, 1000)
+  expect photo.at(12, 7).red.is_near(1.0, 0.005)
+  expect photo.at(12, 4).red.is_near(0.5, 0.005) and photo.at(12, 10).red.is_near(0.5, 0.005)
 }
