@@ -27,8 +27,12 @@ const most_charge = 1e36
 // A Gaussian's width at half of its peak, in standard deviations.
 const deviations_per_width = 2.354820045
 
-// A line is drawn as a row of spots, at most this many standard deviations apart.
-const spot_spacing = 1.25
+// A line is drawn as a row of spots, which are between these many standard deviations apart.
+const widest_spacing = 0.6
+const closest_spacing = 0.02
+
+// Within those limits, a slow beam gets this many spots in a refresh, so that it isn't seen to hop.
+const spots_per_refresh = 100.0
 
 pub data Frame { start: Nanoseconds, end: Nanoseconds } where start < end
 
@@ -42,6 +46,7 @@ pub type Screen {
   slow: Glow,
   // The charge that the beam delivers in a nanosecond, at full intensity.
   power: F64,
+  refresh_period: F64,
   // Row by row, from the top.
   cells: List<Cell>,
 } where cells.size == across.pixels * up.pixels
@@ -62,7 +67,8 @@ pub fn Screen.new(settings: Settings) -> Screen fails BadSetting {
   }
 
   cells = List.filled(across.pixels * up.pixels, [F32(0); 4])
-  Screen { across, up, fast: settings.fast, slow: settings.slow, power, cells }
+  refresh_period = F64(settings.refresh_period)
+  Screen { across, up, fast: settings.fast, slow: settings.slow, power, refresh_period, cells }
 }
 
 // Begins a frame with the light that earlier frames left behind.
@@ -111,7 +117,7 @@ fn Screen.draw(edit self, glide: Glide, start: Nanoseconds, end: Nanoseconds, fr
   (from_x, to_x) = (@across.position(glide.from.x), @across.position(glide.to.x))
   (from_y, to_y) = (@up.position(glide.from.y), @up.position(glide.to.y))
   length = ((to_x - from_x) / @across.deviation).hypot((to_y - from_y) / @up.deviation)
-  spots = max((length / spot_spacing).ceil(), 1.0)
+  spots = spots_in_line(length, F64(glide.end - glide.start) / @refresh_period)
   time_per_spot = F64(glide.end - glide.start) / spots
 
   // Times count from the start of the glide, so that they stay precise however late the clock is.
@@ -137,8 +143,14 @@ fn Screen.draw(edit self, glide: Glide, start: Nanoseconds, end: Nanoseconds, fr
   }
 }
 
+// The length is in standard deviations, and the duration in refresh periods.
+fn spots_in_line(length: F64, duration: F64) -> F64 {
+  wanted = (duration * spots_per_refresh).clamp(length / widest_spacing, length / closest_spacing)
+  max(wanted.ceil(), 1.0)
+}
+
 fn spot_number(whole: F64) -> Int {
-  whole.to_int() else panic("the longest line has fewer than 2^48 spots")
+  whole.to_int() else panic("the longest line has fewer than 2^53 spots")
 }
 
 // What the beam adds by shining for `duration`, until `time_left` before the end of the frame.

@@ -124,3 +124,12 @@ test "a line keeps its brightness and place when the grid is stretched" {
   expect photo.at(12, 7).red.is_near(1.0, 0.005)
   expect photo.at(12, 4).red.is_near(0.5, 0.005) and photo.at(12, 10).red.is_near(0.5, 0.005)
 }
+
+// The levels are the integral of the spot along each line.
+test "a very short line is as spread out as a moving spot would leave it" {
+  move = Command { due: 0, action: :move, x: 5, y: 5 }
+  for (x, level) in [(i32(6), F32(0.3805)), (i32(7), F32(0.4907))] {
+    photo = first_frame([move, Command { due: 0, action: :line, x, y: 5 }])
+    expect photo.at(5, 5).red.is_near(level, 0.005)
+  }
+}

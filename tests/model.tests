@@ -1,0 +1,156 @@
+// Generated drawings, against a plain simulation and against themselves at other frame rates.
+
+import math { tau }
+import ../phosphor { Display }
+import ../src/settings { Glow, Settings }
+import ../src/stroke { Action, Command }
+import ../src/travel { Nanoseconds, Speed }
+import ./helpers { Photo, height, photograph, small, width }
+
+// The library drops a glow once it has faded below this, so that the screen gets back to black.
+const faintest = 1e-12
+
+// This reaches past each edge of the small display.
+type Coordinate = Int where -8 <= it <= 40
+
+data Step { wait: u8, action: Action, x: Coordinate, y: Coordinate, intensity: u8, duration: u8 }
+type Drawing = List<Step> where it.size <= 8
+type FrameLength = Int where 1 <= it <= 600
+type Frames = List<FrameLength> where 1 <= it.size <= 5
+
+fn commands_for(drawing: Drawing) -> List<Command> {
+  var commands = List<Command>(), due = 0
+  for Step { wait, action, x, y, intensity, duration } in drawing {
+    due += wait
+    commands.push(Command { due, action, x: i32(x), y: i32(y), intensity, duration })
+  }
+
+  commands
+}
+
+// Where the beam is during one nanosecond, and how strong.
+data Tick { x: F64 = 0.0, y: F64 = 0.0, intensity: u8 = 0 }
+
+// Lists each nanosecond of the drawing, and the time at which each command is finished.
+fn plain_path(commands: [Command]) -> (List<Tick>, List<Int>) {
+  var ticks = List<Tick>(), ends = List<Int>(), x = 0.0, y = 0.0
+  for command in commands {
+    while ticks.size < command.due { ticks.push(Tick {}) }
+
+    (across, up) = (F64(command.x) - x, F64(command.y) - y)
+    time_per_unit = if command.action is :line { 10.0 } else { 2.0 }
+    var time = if command.action is :dot { 0 } else { command.duration }
+    while F64(time) < (across * across + up * up).sqrt() * time_per_unit { time += 1 }
+
+    for tick in 0..time {
+      way = (F64(tick) + 0.5) / F64(time)
+      intensity = if command.action is :line { command.intensity } else { 0 }
+      ticks.push(Tick { x: x + way * across, y: y + way * up, intensity })
+    }
+
+    (x, y) = (F64(command.x), F64(command.y))
+    if command.action is :dot {
+      ticks.grow_by(command.duration, Tick { x, y, intensity: command.intensity })
+    }
+
+    ends.push(ticks.size)
+  }
+
+  (ticks, ends)
+}
+
+// The average light of one glow at one place, found by charging and draining it tick by tick.
+fn plain_light(
+  ticks: [Tick],
+  x: F64,
+  y: F64,
+  radius: F64,
+  decay: Int,
+  start: Int,
+  end: Int,
+) -> F64 {
+  // The spot halves at `radius` from its center. With a radius of 1, a pass at 10 ns a unit has to
+  // leave a charge of 1000, for a light of 1 over the refresh period.
+  peak = 100.0 / (tau / F64(4).ln()).sqrt()
+  half_tick = (-0.5 / F64(decay)).exp()
+
+  var charge = 0.0, shown = 0.0
+  for time in 0..end {
+    tick = ticks.get(time) else Tick {}
+    distance_squared = (tick.x - x).powi(2) + (tick.y - y).powi(2)
+    added = peak * F64(tick.intensity) / 255.0 * (-distance_squared / (radius * radius)).exp2()
+    left = (charge * half_tick + added) * half_tick
+    if time >= start { shown += charge + added - left }
+    charge = left
+  }
+
+  shown / F64(end - start)
+}
+
+test "reports agree with a simulation of each nanosecond" (drawing: Drawing, frames: Frames) {
+  commands = commands_for(drawing)
+  (_, ends) = plain_path(commands)
+  var display = Display.new(Settings { ..small, refresh_period: 200 }), now = 0
+  display.submit(commands)
+
+  for length in frames {
+    until = now + length
+    report = display.advance(until)
+    expect report.finished == ends.count(end => (now == 0 or now < end) and end <= until)
+    expect report.pending == ends.count(end => end > until)
+
+    var lag = 0
+    for i, command in commands {
+      if ends[i] > now { lag = max(lag, min(ends[i], until) - command.due) }
+    }
+
+    expect report.lag == lag and report.is_behind == (lag > 200)
+    now = until
+  }
+}
+
+// The library lights a line in hops of under a pixel, and cuts off the rim of the spot. So a pixel
+// may differ from the model's by 2% of what a spot half as wide again would give it. That's 3% in
+// the middle of a line, and allows for the fringe of a bright line that passes near a dim one.
+test "images agree with a simulation of each nanosecond" (drawing: Drawing) {
+  set_time_limit(120s)
+  commands = commands_for(drawing)
+  (ticks, _) = plain_path(commands)
+  var display = Display.new(small), now = 0
+  display.submit(commands)
+
+  lit = ticks.filter(tick => tick.intensity > 0)
+  for until in [ticks.size + 20, ticks.size + 120] {
+    photo = photograph(edit display, until)
+    for sample in 0..lit.size by 61 {
+      beam = lit[sample]
+      x = (beam.x + F64(sample % 3)).to_int_clamped(0, width - 1)
+      y = beam.y.to_int_clamped(0, height - 1)
+      for (light, decay) in [(photo.at(x, y).red, 50), (photo.at(x, y).green, 2000)] {
+        expected = plain_light(ticks, F64(x), F64(y), 1.0, decay, now, until)
+        nearby = plain_light(ticks, F64(x), F64(y), 1.5, decay, now, until)
+        expect F64(light).is_near(expected, 0.02 * nearby + faintest)
+      }
+    }
+
+    now = until
+  }
+}
+
+test "several short frames average out to one long one" (drawing: Drawing, frames: Frames) {
+  var whole = Display.new(small)
+  whole.submit(commands_for(drawing))
+  var split = copy whole, now = 0, sums = List.filled(width * height, (F32(0), F32(0)))
+
+  for length in frames {
+    now += length
+    for i, light in photograph(edit split, now).pixels {
+      sums[i] = (sums[i].0 + light.red * F32(length), sums[i].1 + light.green * F32(length))
+    }
+  }
+
+  for i, light in photograph(edit whole, now).pixels {
+    expect light.red.is_near(sums[i].0 / F32(now), 1e-5 * light.red + F32(faintest))
+    expect light.green.is_near(sums[i].1 / F32(now), 1e-5 * light.green + F32(faintest))
+  }
+}
