@@ -5,6 +5,7 @@ import ./src/beam { BadCommand, Beam }
 import ./src/screen { Frame, Light, Screen }
 import ./src/settings { BadSetting, Settings }
 import ./src/stroke { Command, Speeds }
+import ./src/tone
 import ./src/travel { Nanoseconds }
 
 // One display, whose clock starts at 0 and counts nanoseconds.
@@ -29,6 +30,8 @@ pub type BadFrame =
 pub type BadBuffer =
   // The image doesn't fit in it.
   | too_small
+  // The stride is less than the image's width.
+  | rows_overlap
 
 // The settings of a generic display that's refreshed 60 times a second.
 export fn default_settings() -> Settings { Settings {} }
@@ -92,4 +95,17 @@ export fn Display.read_light(self, edit image: [Light]) fails BadBuffer {
   pixels = @screen.across.pixels * @screen.up.pixels
   if image.size < pixels { fail :too_small }
   for pixel in 0..pixels { image[pixel] = @screen.light(pixel) }
+}
+
+// Writes the last frame as opaque sRGB pixels, 0xAARRGGBB, row by row from the top left. Each row
+// starts `stride` pixels after the one above, and whatever lies between rows is left alone.
+export fn Display.read_pixels(self, edit image: [u32], stride: Int) fails BadBuffer {
+  (width, height) = (@screen.across.pixels, @screen.up.pixels)
+  if stride < width { fail :rows_overlap }
+  if i128(stride) * (height - 1) + width > image.size { fail :too_small }
+
+  for y in 0..height {
+    edit row = image[y * stride..y * stride + width]
+    for x in 0..width { row[x] = tone.pixel(@screen.light(y * width + x)) }
+  }
 }

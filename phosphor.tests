@@ -90,4 +90,10 @@ test "bad settings are refused by name" {
 test "a buffer that's too small is refused" {
   var image = List.filled(63, Light { red: 0.0, green: 0.0, blue: 0.0 })
   expect new_display().read_light(edit image) fails :too_small
+
+  var pixels = List.filled(78, u32(0))
+  expect new_display().read_pixels(edit pixels, 10) succeeds
+  expect new_display().read_pixels(edit pixels[..77], 10) fails :too_small
+  expect new_display().read_pixels(edit pixels, Int.max_value()) fails :too_small
+  expect new_display().read_pixels(edit pixels, 7) fails :rows_overlap
 }

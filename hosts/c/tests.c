@@ -14,8 +14,12 @@
 
 static const int64_t MILLISECOND = 1000000;
 
+enum { WIDTH = 64, HEIGHT = 48 };
+
 static phosphor_Display new_display(void) {
   phosphor_Settings settings = phosphor_default_settings();
+  settings.image_width = settings.grid_width = WIDTH;
+  settings.image_height = settings.grid_height = HEIGHT;
   phosphor_DisplayOrBadSetting made = phosphor_Display_new(&settings);
   CHECK(made.kind == phosphor_DisplayOrBadSetting_ok);
   return made.ok;
@@ -47,6 +51,50 @@ static void test_a_long_picture_falls_behind_and_is_finished(void) {
   phosphor_drop_Display(&display);
 }
 
+static void test_a_line_flashes_blue_and_trails_green(void) {
+  phosphor_Display display = new_display();
+  submit(&display, phosphor_Action_move, 10, 40);
+  submit(&display, phosphor_Action_line, 50, 40);
+
+  static phosphor_Light light[WIDTH * HEIGHT];
+  phosphor_MutableLightSlice image = {light, WIDTH * HEIGHT};
+  const phosphor_Light *on_line = &light[(HEIGHT - 1 - 40) * WIDTH + 30];
+
+  advance(&display, 16 * MILLISECOND);
+  CHECK(phosphor_Display_read_light(&display, image).kind == phosphor_NothingOrBadBuffer_ok);
+  CHECK(on_line->blue > 1 && on_line->blue > on_line->green);
+
+  advance(&display, 84 * MILLISECOND);
+  advance(&display, 100 * MILLISECOND);
+  CHECK(phosphor_Display_read_light(&display, image).kind == phosphor_NothingOrBadBuffer_ok);
+  CHECK(on_line->green > 0.01 && on_line->green > 10 * on_line->blue);
+  phosphor_drop_Display(&display);
+}
+
+static void test_pixels_fill_their_rows_and_nothing_else(void) {
+  phosphor_Display display = new_display();
+  submit(&display, phosphor_Action_move, 10, 40);
+  submit(&display, phosphor_Action_line, 50, 40);
+  advance(&display, 16 * MILLISECOND);
+
+  enum { STRIDE = WIDTH + 3 };
+  static uint32_t pixels[STRIDE * HEIGHT];
+  phosphor_MutableU32Slice image = {pixels, STRIDE * HEIGHT};
+  phosphor_NothingOrBadBuffer read = phosphor_Display_read_pixels(&display, image, STRIDE);
+  CHECK(read.kind == phosphor_NothingOrBadBuffer_ok);
+
+  const uint32_t black = 0xff000000;
+  for (int y = 0; y < HEIGHT; y++) {
+    for (int x = 0; x < STRIDE; x++) {
+      uint32_t pixel = pixels[(HEIGHT - 1 - y) * STRIDE + x];
+      if (x >= WIDTH) CHECK(pixel == 0);
+      else if (y == 40 && abs(x - 30) <= 20) CHECK(pixel > black);
+      else if (abs(y - 40) > 3 || abs(x - 30) > 23) CHECK(pixel == black);
+    }
+  }
+  phosphor_drop_Display(&display);
+}
+
 static void test_mistakes_are_refused_and_change_nothing(void) {
   phosphor_Settings settings = phosphor_default_settings();
   settings.draw_speed = 0;
@@ -69,6 +117,8 @@ static void test_mistakes_are_refused_and_change_nothing(void) {
 
 int main(void) {
   test_a_long_picture_falls_behind_and_is_finished();
+  test_a_line_flashes_blue_and_trails_green();
+  test_pixels_fill_their_rows_and_nothing_else();
   test_mistakes_are_refused_and_change_nothing();
   puts("The C tests passed.");
 }
