@@ -2,15 +2,8 @@
 #include <stdio.h>
 #include <stdlib.h>
 
+#include "check.h"
 #include "phosphor.h"
-
-#define CHECK(condition)                                                      \
-  do {                                                                        \
-    if (!(condition)) {                                                       \
-      fprintf(stderr, "%s:%d: failed: %s\n", __FILE__, __LINE__, #condition); \
-      exit(1);                                                                \
-    }                                                                         \
-  } while (0)
 
 static const int64_t MILLISECOND = 1000000;
 
