@@ -1,6 +1,5 @@
 // The phosphor behind each pixel: the beam charges it, and it gives off light as it fades.
 
-import arrays
 import math { tau }
 import ./axis { Axis }
 import ./beam { Trace }
@@ -173,7 +172,8 @@ simd fn Screen.stamp(edit self, x: F64, y: F64, pulse: Cell) {
   for j, row_weight in rows.weights {
     at = (@up.pixels - 1 - rows.first - j) * @across.pixels + columns.first
     edit row = @cells[at..at + columns.weights.size]
-    share = arrays.map(pulse, part => part * row_weight)
+    var share = pulse
+    for k in 0..4 { share[k] *= row_weight }
     for i, weight in columns.weights {
       for k in 0..4 { row[i][k] += share[k] * weight }
     }
