@@ -54,7 +54,16 @@ export fn Display.new(settings: Settings) -> Display fails BadSetting {
 }
 
 // Queues commands behind those that are waiting. If one is refused, none of them is queued.
-export fn Display.submit(edit self, commands: [Command]) fails BadCommand { @beam.submit(commands) }
+export fn Display.submit(edit self, commands: [Command]) fails BadCommand {
+  spec waiting = old @beam.queue.size
+  claim if fails { identical(self, old self) }
+  claim if succeeds {
+    @beam.queue.size == waiting + commands.size
+      and every i, command in commands { @beam.queue[waiting + i].command == command }
+  }
+
+  @beam.submit(commands)
+}
 
 // When the beam will have finished all that was submitted, or the end of the last frame if that's
 // later. A player can hold its emulated machine until then, as the real display would have.

@@ -38,6 +38,8 @@ pub type Beam {
   claim every i in 1..@queue.size { @queue[i].from == @queue[i - 1].command.target() }
   claim every stroke in @queue { stroke.end >= @now and stroke.is_paced(@speeds) }
   claim if @queue.size == 0 { @newest.end <= @now } else { @newest == @queue[@queue.size - 1] }
+  claim every method { @speeds == old @speeds }
+  claim every method except [submit] { @newest == old @newest }
 
 pub spec fn precedes(earlier: Stroke, later: Stroke) -> Bool {
   earlier.end <= later.start and earlier.command.due <= later.command.due
