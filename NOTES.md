@@ -12,3 +12,15 @@
 4. The beam never jumps, never beats its speed limit and never starts a command before it's due.
 5. I'm told when drawing has fallen behind, and only then.
 6. My frame rate doesn't change how much light I see: each image is the average over its frame.
+
+## Other rules
+- The grid's origin is at the bottom left, where the beam starts. Images run from the top left.
+- The beam may leave the screen. That takes its full time, and the light that falls outside isn't seen.
+- The beam has no inertia: it travels in straight lines at a steady speed, and each trip is rounded up to a whole nanosecond.
+- A command that's submitted after its time has passed is drawn in full as soon as possible, and its lag counts from when it was due.
+- A dot with no duration, or a line with no length and no duration, takes no time to shine and so gives no light.
+- Light adds up without limit, and each glow fades exponentially. Only `read_pixels` eases bright light toward white.
+- `brightness` is that of a line that's drawn at full speed once in each refresh. So changing the drawing speed, the refresh period or the spot's width changes the beam's power, and with it the brightness of dots.
+- A spot that's narrower than about 1.4 pixels is widened to that, and keeps its total light.
+- A glow that has faded below a light of 1e-12 may be dropped, so that the screen gets back to true black.
+- Settings are fixed for the life of a display. A player scales the image when its window changes size.
