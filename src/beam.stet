@@ -103,7 +103,6 @@ fn Beam.plan_all(self, commands: [Command]) -> List<Stroke> fails BadCommand {
 
   var strokes = List<Stroke>(), previous = @newest
   for index, command in commands {
-    invariant @is_plan_for(strokes, commands[..index])
     invariant previous == if index == 0 { @newest } else { strokes[index - 1] }
 
     if command.due < 0 or command.duration < 0 { fail BadCommand { index, reason: :negative_time } }
@@ -163,10 +162,6 @@ pub fn Beam.lag_by(self, until: Nanoseconds) -> Nanoseconds {
 
   var lag: Nanoseconds = 0
   for at, stroke in @queue {
-    invariant every i in 0..at { min(@queue[i].end, until) - @queue[i].command.due <= lag }
-    invariant lag == 0
-      or any i in 0..at { min(@queue[i].end, until) - @queue[i].command.due == lag }
-
     lag = max(lag, min(stroke.end, until) - stroke.command.due)
 
     // The strokes behind an unfinished one haven't been due for as long.

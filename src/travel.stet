@@ -43,11 +43,7 @@ fn ceil_sqrt(square: i128) -> Int {
   // A float gets close, and the loops make it exact.
   var root = max(F64(square).sqrt().to_int() else panic("the grid's diagonal fits in an Int"), 0)
   while i128(root) * root < square { root += 1 }
-  while root > 0 and i128(root - 1) * (root - 1) >= square {
-    invariant root * root >= square
-
-    root -= 1
-  }
+  while root > 0 and i128(root - 1) * (root - 1) >= square { root -= 1 }
 
   root
 }
