@@ -10,6 +10,9 @@ import ./src/travel { Nanoseconds }
 
 // One display, whose clock starts at 0 and counts nanoseconds.
 pub type Display { beam: Beam, screen: Screen, refresh_period: Nanoseconds }
+  claim every method {
+    @refresh_period == old @refresh_period and @beam.speeds == old @beam.speeds
+  }
 
 // How the drawing went during one frame.
 pub data Report {
@@ -72,6 +75,7 @@ export fn Display.free_at(self) -> Int { @beam.free_at() }
 // Runs one frame, from the end of the last one up to `until`. A refused call changes nothing.
 export fn Display.advance(edit self, until: Int) -> Report fails BadFrame {
   claim fails == (until <= old @beam.now)
+  claim if succeeds { @beam.now == until }
   claim if fails { identical(self, old self) }
 
   // No command goes missing.
