@@ -6,13 +6,22 @@ import ./src/screen { Frame, Light, Screen }
 import ./src/settings { BadSetting, Settings }
 import ./src/stroke { Command, Speeds }
 import ./src/tone
-import ./src/travel { Nanoseconds }
+
+// Settings are fixed for the life of a display: its beam and its screen each keep their own, and
+// only a new display gets new ones.
+claim never uses Beam.new except [Display.new]
+claim never uses Screen.new except [Display.new]
 
 // One display, whose clock starts at 0 and counts nanoseconds.
-pub type Display { beam: Beam, screen: Screen, refresh_period: Nanoseconds }
-  claim every method {
-    @refresh_period == old @refresh_period and @beam.speeds == old @beam.speeds
-  }
+pub type Display { beam: Beam, screen: Screen }
+
+// Each method claims this itself, since the C header lists a `claim every method` as not proved
+// even when it is.
+spec fn Display.has_settings_of(self, other: Display) -> Bool {
+  @beam.speeds == other.beam.speeds
+    and @beam.refresh_period == other.beam.refresh_period
+    and @screen.has_settings_of(other.screen)
+}
 
 // How the drawing went during one frame.
 pub data Report {
@@ -42,22 +51,20 @@ export fn default_settings() -> Settings { Settings {} }
 // Makes a dark display whose beam is switched off, at the origin.
 export fn Display.new(settings: Settings) -> Display fails BadSetting {
   claim if succeeds {
-    result.refresh_period == settings.refresh_period
+    result.beam.refresh_period == settings.refresh_period
       and result.beam.speeds.draw == settings.draw_speed
       and result.beam.speeds.move == settings.move_speed
   }
 
   if settings.fault() is some(fault) { fail fault }
   speeds = Speeds { draw: settings.draw_speed, move: settings.move_speed }
-  Display {
-    beam: Beam.new(speeds),
-    screen: Screen.new(settings),
-    refresh_period: settings.refresh_period,
-  }
+  Display { beam: Beam.new(speeds, settings.refresh_period), screen: Screen.new(settings) }
 }
 
 // Queues commands behind those that are waiting. If one is refused, none of them is queued.
 export fn Display.submit(edit self, commands: [Command]) fails BadCommand {
+  claim @has_settings_of(old self)
+
   spec waiting = old @beam.queue.size
   claim if fails { identical(self, old self) }
   claim if succeeds {
@@ -74,6 +81,7 @@ export fn Display.free_at(self) -> Int { @beam.free_at() }
 
 // Runs one frame, from the end of the last one up to `until`. A refused call changes nothing.
 export fn Display.advance(edit self, until: Int) -> Report fails BadFrame {
+  claim @has_settings_of(old self)
   claim fails == (until <= old @beam.now)
   claim if succeeds { @beam.now == until }
   claim if fails { identical(self, old self) }
@@ -86,7 +94,7 @@ export fn Display.advance(edit self, until: Int) -> Report fails BadFrame {
   // It's behind just if some command missed its deadline, and that deadline has passed.
   claim if succeeds {
     result.is_behind == any stroke in old @beam.queue {
-      deadline = stroke.command.due + @refresh_period
+      deadline = stroke.command.due + @beam.refresh_period
       stroke.end > deadline and until > deadline
     }
   }
@@ -100,7 +108,7 @@ export fn Display.advance(edit self, until: Int) -> Report fails BadFrame {
   for trace in @beam.advance(until) { @screen.expose(trace, frame) }
 
   pending = @beam.queue.size
-  Report { finished: waiting - pending, pending, lag, is_behind: lag > @refresh_period }
+  Report { finished: waiting - pending, pending, lag, is_behind: lag > @beam.refresh_period }
 }
 
 // Writes the average light of each pixel over the last frame, row by row from the top left.

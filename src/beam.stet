@@ -26,6 +26,8 @@ pub spec fn Trace.is_part_of(self, stroke: Stroke, frame_start: Int, frame_end: 
 
 pub type Beam {
   pub readonly speeds: Speeds,
+  // The longest that it can lag without being behind.
+  pub readonly refresh_period: Nanoseconds,
   // The end of the last frame.
   pub readonly now: Nanoseconds,
   // The strokes that aren't finished, oldest first.
@@ -38,7 +40,9 @@ pub type Beam {
   claim every i in 1..@queue.size { @queue[i].from == @queue[i - 1].command.target() }
   claim every stroke in @queue { stroke.end >= @now and stroke.is_paced(@speeds) }
   claim if @queue.size == 0 { @newest.end <= @now } else { @newest == @queue[@queue.size - 1] }
-  claim every method { @speeds == old @speeds }
+  claim every method {
+    @speeds == old @speeds and @refresh_period == old @refresh_period
+  }
   claim every method except [submit] { @newest == old @newest }
 
 pub spec fn precedes(earlier: Stroke, later: Stroke) -> Bool {
@@ -54,10 +58,10 @@ pub spec fn follows(next: Stroke, previous: Stroke, now: Int) -> Bool {
 }
 
 // The beam begins as if it had just been moved to the origin.
-pub fn Beam.new(speeds: Speeds) -> Beam {
+pub fn Beam.new(speeds: Speeds, refresh_period: Nanoseconds) -> Beam {
   command = Command { due: 0, action: :move, x: 0, y: 0 }
   newest = Stroke { command, from: command.target(), start: 0, arrival: 0, end: 0 }
-  Beam { speeds, now: 0, queue: Deque(), newest }
+  Beam { speeds, refresh_period, now: 0, queue: Deque(), newest }
 }
 
 // The earliest that another command could start.

@@ -1,6 +1,6 @@
 // It draws one unit in a nanosecond, and moves two.
 fn new_beam() -> Beam {
-  Beam.new(Speeds { draw: 1_000_000_000, move: 2_000_000_000 })
+  Beam.new(Speeds { draw: 1_000_000_000, move: 2_000_000_000 }, refresh_period: 100)
 }
 
 fn line_to(x: i32, due: Int = 0) -> Command { Command { due, action: :line, x, y: 0 } }

@@ -49,6 +49,16 @@ pub type Screen {
   // Row by row, from the top.
   cells: List<Cell>,
 } where cells.size == across.pixels * up.pixels
+  claim every method { @has_settings_of(old self) }
+
+pub spec fn Screen.has_settings_of(self, other: Screen) -> Bool {
+  identical(@across, other.across)
+    and identical(@up, other.up)
+    and identical(@fast, other.fast)
+    and identical(@slow, other.slow)
+    and identical(@power, other.power)
+    and identical(@refresh_period, other.refresh_period)
+}
 
 pub fn Screen.new(settings: Settings) -> Screen fails BadSetting {
   require settings.fault() is none
