@@ -67,6 +67,8 @@ export fn Display.submit(edit self, commands: [Command]) fails BadCommand {
 
   spec waiting = old @beam.queue.size
   claim if fails { identical(self, old self) }
+  claim identical(@screen, old @screen) and @beam.now == old @beam.now
+  claim every i in 0..waiting { @beam.queue[i] == (old @beam.queue)[i] }
   claim if succeeds {
     @beam.queue.size == waiting + commands.size
       and every i, command in commands { @beam.queue[waiting + i].command == command }
@@ -91,6 +93,36 @@ export fn Display.advance(edit self, until: Int) -> Report fails BadFrame {
     result.pending == @beam.queue.size and result.finished + result.pending == old @beam.queue.size
   }
 
+  // A stroke stays in the queue, as it was, until it's finished.
+  spec strokes = old @beam.queue.items()
+  claim if succeeds {
+    @beam.queue.items() == strokes[result.finished..]
+      and every i, stroke in strokes { (i < result.finished) == (stroke.end <= until) }
+  }
+
+  // The screen fades once, over just this frame.
+  claim if succeeds { Screen.fade.calls.size == 1 }
+  claim before Screen.fade(screen, span) {
+    identical(screen, old @screen) and span.start == old @beam.now and span.end == until
+  }
+
+  // Then it's exposed to this frame's part of each stroke that has begun, once and in order.
+  claim if succeeds {
+    every i, stroke in strokes { (i < Screen.expose.calls.size) == (stroke.start <= until) }
+  }
+
+  claim before Screen.expose(_, trace, span) {
+    turn = Screen.expose.calls.size
+    turn < strokes.size
+      and trace.is_part_of(strokes[turn], old @beam.now, until)
+      and span.start == old @beam.now
+      and span.end == until
+  }
+
+  // Nothing else changes the screen, between those calls or after them.
+  claim before Screen.expose(screen, _, _) { is_as_last_left(screen) }
+  claim if succeeds { is_as_last_left(@screen) }
+
   // It's behind just if some command missed its deadline, and that deadline has passed.
   claim if succeeds {
     result.is_behind == any stroke in old @beam.queue {
@@ -109,6 +141,15 @@ export fn Display.advance(edit self, until: Int) -> Report fails BadFrame {
 
   pending = @beam.queue.size
   Report { finished: waiting - pending, pending, lag, is_behind: lag > @beam.refresh_period }
+}
+
+// Whether the screen is just as the latest exposure left it, or the fade if there was none.
+spec fn is_as_last_left(screen: Screen) -> Bool {
+  if Screen.expose called {
+    last Screen.expose(left) returned _ and identical(left, screen)
+  } else {
+    last Screen.fade(left) returned _ and identical(left, screen)
+  }
 }
 
 // Writes the average light of each pixel over the last frame, row by row from the top left.

@@ -5,6 +5,7 @@ import ./axis { Axis }
 import ./beam { Trace }
 import ./glow { fading, fading_of_pulse }
 import ./settings { BadSetting, Glow, Settings }
+import ./stroke { Stroke }
 import ./travel { Nanoseconds, Point, nanoseconds_per_second }
 
 // For each glow, a pixel has the average light that it showed in the latest frame, and the charge
@@ -98,6 +99,20 @@ pub simd fn Screen.fade(edit self, frame: Frame) {
 pub fn Screen.expose(edit self, trace: Trace, frame: Frame) {
   claim if is_switched_off(trace) { identical(self, old self) }
 
+  // Whatever part of the trace is lit gets drawn once, and that's the only change.
+  claim Screen.draw.calls.size
+    == if is_switched_off(trace) or trace.start == trace.end { 0 } else { 1 }
+  claim before Screen.draw(screen, drawn, first, last, span) {
+    identical(screen, old self)
+      and drawn.is_lit_part_of(trace.stroke)
+      and first == max(trace.start, drawn.start)
+      and last == trace.end
+      and span == frame
+  }
+
+  claim if Screen.draw never called { identical(self, old self) }
+  claim every Screen.draw(screen) returned _ { identical(self, screen) }
+
   stroke = trace.stroke
   (to, intensity) = (stroke.command.target(), stroke.command.intensity)
   glide = match stroke.command.action {
@@ -119,6 +134,18 @@ pub spec fn is_switched_off(trace: Trace) -> Bool {
 
 // The part of a stroke in which the beam is switched on.
 data Glide { from: Point, to: Point, start: Nanoseconds, end: Nanoseconds, intensity: u8 }
+
+spec fn Glide.is_lit_part_of(self, stroke: Stroke) -> Bool {
+  command = stroke.command
+  @to == Point { x: command.x, y: command.y }
+    and @intensity == command.intensity
+    and @end == stroke.end
+    and if command.action is :dot {
+      @from == @to and @start == stroke.arrival
+    } else {
+      @from == stroke.from and @start == stroke.start
+    }
+}
 
 // Draws the part of a glide from `start` to `end`. The spots are laid out along the whole glide,
 // each with an equal share of its time, so that a frame's end leaves no seam in a line.

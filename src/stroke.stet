@@ -33,9 +33,13 @@ pub data Stroke {
   start: Nanoseconds,
   arrival: Nanoseconds,
   end: Nanoseconds,
-} where 0 <= command.due <= start <= arrival <= end
+} where 0 <= command.due <= start <= arrival <= end and (command.action is :dot or arrival == end)
 
-pub fn Command.target(self) -> Point { Point { x: @x, y: @y } }
+pub fn Command.target(self) -> Point {
+  claim result.x == @x and result.y == @y
+
+  Point { x: @x, y: @y }
+}
 
 fn Speeds.limit(self, action: Action) -> Speed {
   match action {
