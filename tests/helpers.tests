@@ -31,9 +31,7 @@ pub data Photo { pixels: List<Light> }
 // Runs a frame, and returns its image.
 pub fn photograph(edit display: Display, until: Int) -> Photo {
   _ = display.advance(until)
-  var pixels = List.filled(width * height, black)
-  display.read_light(edit pixels)
-  Photo { pixels }
+  Photo { pixels: whole_image(display, small) }
 }
 
 // The light at a place on the grid.
@@ -42,4 +40,17 @@ pub fn Photo.at(self, x: Int, y: Int) -> Light { @pixels[(height - 1 - y) * widt
 // A level line from x = 4 to 28, which takes 240 ns once the beam is there.
 pub fn level_line(y: i32, due: Int = 0) -> List<Command> {
   [Command { due, action: :move, x: 4, y }, Command { due, action: :line, x: 28, y }]
+}
+
+// The latest frame of a display of any size, row by row from the top.
+pub fn whole_image(display: Display, settings: Settings) -> List<Light> {
+  var image = List.filled(settings.image_width * settings.image_height, black)
+  display.read_light(edit image)
+  image
+}
+
+// The light in one grid unit of a line that's drawn at full speed in each refresh. The factor is
+// the area under a Gaussian that's 1 high, and 1 wide at half of that.
+pub fn light_across_line(settings: Settings) -> F64 {
+  settings.brightness * settings.spot_width * 1.064467
 }

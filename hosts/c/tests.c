@@ -1,4 +1,5 @@
 // Tests the library through its header, as a player would call it.
+#include <math.h>
 #include <stdio.h>
 #include <stdlib.h>
 
@@ -9,14 +10,15 @@ static const int64_t MILLISECOND = 1000000;
 
 enum { WIDTH = 64, HEIGHT = 48 };
 
-static phosphor_Display new_display(void) {
-  phosphor_Settings settings = phosphor_default_settings();
+static phosphor_Display display_with(phosphor_Settings settings) {
   settings.image_width = settings.grid_width = WIDTH;
   settings.image_height = settings.grid_height = HEIGHT;
   phosphor_DisplayOrBadSetting made = phosphor_Display_new(&settings);
   CHECK(made.kind == phosphor_DisplayOrBadSetting_ok);
   return made.ok;
 }
+
+static phosphor_Display new_display(void) { return display_with(phosphor_default_settings()); }
 
 static void submit(phosphor_Display *display, phosphor_Action action, int32_t x, int32_t y) {
   phosphor_Command command = {.action = action, .x = x, .y = y, .intensity = 255};
@@ -42,6 +44,38 @@ static void test_a_long_picture_falls_behind_and_is_finished(void) {
   CHECK(report.lag == 40 * MILLISECOND);
   CHECK(!advance(&display, 64 * MILLISECOND).is_behind);
   phosphor_drop_Display(&display);
+}
+
+// Sweeps along a row in strokes of one unit, at 60 frames a second, and adds up one glow's light.
+static double light_of_strokes(int strokes, phosphor_Glow glow) {
+  phosphor_Settings settings = phosphor_default_settings();
+  settings.fast = settings.slow = glow;
+  phosphor_Display display = display_with(settings);
+  submit(&display, phosphor_Action_move, 50, 20);
+  for (int i = 1; i <= strokes; i++) {
+    submit(&display, phosphor_Action_line, 10 + abs(i % 80 - 40), 20);
+  }
+
+  static phosphor_Light light[WIDTH * HEIGHT];
+  phosphor_MutableLightSlice image = {light, WIDTH * HEIGHT};
+  int64_t frame = 16666667, faded = phosphor_Display_free_at(&display) + 4000 * MILLISECOND;
+  double total = 0;
+  for (int64_t until = frame; until < faded; until += frame) {
+    advance(&display, until);
+    CHECK(phosphor_Display_read_light(&display, image).kind == phosphor_NothingOrBadBuffer_ok);
+    for (int i = 0; i < WIDTH * HEIGHT; i++) total += light[i].red + light[i].green + light[i].blue;
+  }
+  phosphor_drop_Display(&display);
+  return total;
+}
+
+// That's 16,667 strokes in a frame, and a lag that grows to three seconds. The slow glow holds 5,000
+// passes at once, so its floats round off 0.03% of their light.
+static void test_millions_of_strokes_give_all_of_their_light(void) {
+  const int strokes = 3000000;
+  phosphor_Glow fast = phosphor_default_settings().fast, slow = phosphor_default_settings().slow;
+  CHECK(fabs(light_of_strokes(strokes, fast) / (strokes * light_of_strokes(1, fast)) - 1) < 1e-5);
+  CHECK(fabs(light_of_strokes(strokes, slow) / (strokes * light_of_strokes(1, slow)) - 1) < 5e-4);
 }
 
 static void test_a_line_flashes_blue_and_trails_green(void) {
@@ -110,6 +144,7 @@ static void test_mistakes_are_refused_and_change_nothing(void) {
 
 int main(void) {
   test_a_long_picture_falls_behind_and_is_finished();
+  test_millions_of_strokes_give_all_of_their_light();
   test_a_line_flashes_blue_and_trails_green();
   test_pixels_fill_their_rows_and_nothing_else();
   test_mistakes_are_refused_and_change_nothing();
