@@ -79,7 +79,15 @@ export fn Display.submit(edit self, commands: [Command]) fails BadCommand {
 
 // When the beam will have finished all that was submitted, or the end of the last frame if that's
 // later. A player can hold its emulated machine until then, as the real display would have.
-export fn Display.free_at(self) -> Int { @beam.free_at() }
+export fn Display.free_at(self) -> Int {
+  // A player that waits until then is neither in the past nor ahead of the beam.
+  claim result >= @beam.now and every stroke in @beam.queue { stroke.end <= result }
+
+  // Nor has it waited longer than it had to.
+  claim result == @beam.now or any stroke in @beam.queue { stroke.end == result }
+
+  @beam.free_at()
+}
 
 // Runs one frame, from the end of the last one up to `until`. A refused call changes nothing.
 export fn Display.advance(edit self, until: Int) -> Report fails BadFrame {
@@ -122,6 +130,8 @@ export fn Display.advance(edit self, until: Int) -> Report fails BadFrame {
   // Nothing else changes the screen, between those calls or after them.
   claim before Screen.expose(screen, _, _) { is_as_last_left(screen) }
   claim if succeeds { is_as_last_left(@screen) }
+
+  claim if succeeds { (old @beam).has_lag(result.lag, until) }
 
   // It's behind just if some command missed its deadline, and that deadline has passed.
   claim if succeeds {

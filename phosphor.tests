@@ -55,6 +55,22 @@ test "a command that's submitted long after it was due is behind" {
     == Report { finished: 1, pending: 0, lag: 101 * millisecond, is_behind: true }
 }
 
+test "the beam is free when its work is done, and never in the past" {
+  var display = new_display()
+  expect display.free_at() == 0
+  _ = display.advance(5 * millisecond)
+  expect display.free_at() == 5 * millisecond
+
+  display.submit(sweeps(3, 0))
+  _ = display.advance(6 * millisecond)
+  expect display.free_at() == 8 * millisecond
+  _ = display.advance(20 * millisecond)
+  expect display.free_at() == 20 * millisecond
+
+  display.submit(sweeps(2, 50 * millisecond))  // The beam is already at the end of the first.
+  expect display.free_at() == 51 * millisecond
+}
+
 test "time only goes forward" {
   var display = new_display()
   _ = display.advance(5)

@@ -65,7 +65,16 @@ pub fn Beam.new(speeds: Speeds, refresh_period: Nanoseconds) -> Beam {
 }
 
 // The earliest that another command could start.
-pub fn Beam.free_at(self) -> Nanoseconds { max(@now, @newest.end) }
+pub fn Beam.free_at(self) -> Nanoseconds {
+  claim result >= @now and every stroke in @queue { stroke.end <= result }
+  claim result == @now or any stroke in @queue { stroke.end == result }
+
+  prove every i in 0..@queue.size { @queue[i].end <= @newest.end } by {
+    precedes_the_rest(@queue.items(), i)
+  }
+
+  max(@now, @newest.end)
+}
 
 // Queues all of the commands, or else none of them.
 pub fn Beam.submit(edit self, commands: [Command]) fails BadCommand {
@@ -158,11 +167,15 @@ pub fn Beam.advance(edit self, until: Nanoseconds) -> List<Trace> {
   traces
 }
 
-// The longest that a command in the queue will have been due and unfinished, by the time `until`.
+// The lag is the longest that a command in the queue will have been due and unfinished, by `until`.
+pub spec fn Beam.has_lag(self, lag: Int, until: Int) -> Bool {
+  lag >= 0
+    and every stroke in @queue { min(stroke.end, until) - stroke.command.due <= lag }
+    and (lag == 0 or any stroke in @queue { min(stroke.end, until) - stroke.command.due == lag })
+}
+
 pub fn Beam.lag_by(self, until: Nanoseconds) -> Nanoseconds {
-  claim every stroke in @queue { min(stroke.end, until) - stroke.command.due <= result }
-  claim result == 0
-    or any stroke in @queue { min(stroke.end, until) - stroke.command.due == result }
+  claim @has_lag(result, until)
 
   var lag: Nanoseconds = 0
   for at, stroke in @queue {
