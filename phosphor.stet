@@ -64,10 +64,14 @@ export fn Display.new(settings: Settings) -> Display fails BadSetting {
 // Queues commands behind those that are waiting. If one is refused, none of them is queued.
 export fn Display.submit(edit self, commands: [Command]) fails BadCommand {
   claim @has_settings_of(old self)
+  claim identical(@screen, old @screen) and @beam.now == old @beam.now
+
+  // A batch is refused just if it has a fault, and the refusal says where and which.
+  claim if succeeds { (old @beam).are_in_turn(commands) }
+  claim if fails bad { (old @beam).is_fair_refusal(bad, commands) }
+  claim if fails { identical(self, old self) }
 
   spec waiting = old @beam.queue.size
-  claim if fails { identical(self, old self) }
-  claim identical(@screen, old @screen) and @beam.now == old @beam.now
   claim every i in 0..waiting { @beam.queue[i] == (old @beam.queue)[i] }
   claim if succeeds {
     @beam.queue.size == waiting + commands.size

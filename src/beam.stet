@@ -76,9 +76,36 @@ pub fn Beam.free_at(self) -> Nanoseconds {
   max(@now, @newest.end)
 }
 
+// Whether no command has a negative time, or is due before the one ahead of it.
+pub spec fn Beam.are_in_turn(self, commands: [Command]) -> Bool {
+  every i, command in commands {
+    ahead = if i == 0 { @newest.command } else { commands[i - 1] }
+    command.due >= 0 and command.duration >= 0 and command.due >= ahead.due
+  }
+}
+
+// Whether the commands before the blamed one could all be drawn, and it has the fault that's named.
+pub spec fn Beam.is_fair_refusal(self, bad: BadCommand, commands: [Command]) -> Bool {
+  0 <= bad.index < commands.size and any strokes: List<Stroke> {
+    @is_plan_for(strokes, commands[..bad.index])
+      and @has_fault(commands[bad.index], bad.reason, strokes.last() else @newest)
+  }
+}
+
+spec fn Beam.has_fault(self, command: Command, reason: Reason, previous: Stroke) -> Bool {
+  match reason {
+    :negative_time => command.due < 0 or command.duration < 0
+    :out_of_order => command.due < previous.command.due
+    :past_end_of_clock =>
+      command.outlasts_clock(previous.command.target(), max(@now, previous.end), @speeds)
+  }
+}
+
 // Queues all of the commands, or else none of them.
 pub fn Beam.submit(edit self, commands: [Command]) fails BadCommand {
   claim if fails { identical(self, old self) }
+  claim if succeeds { (old self).are_in_turn(commands) }
+  claim if fails bad { (old self).is_fair_refusal(bad, commands) }
   claim @now == old @now
 
   // What was waiting stays as it was, and each command gets one stroke after that, in order.
@@ -113,6 +140,8 @@ spec fn Beam.is_plan_for(self, strokes: [Stroke], commands: [Command]) -> Bool {
 
 fn Beam.plan_all(self, commands: [Command]) -> List<Stroke> fails BadCommand {
   claim if succeeds { @is_plan_for(result, commands) }
+  claim if succeeds { @are_in_turn(commands) }
+  claim if fails bad { @is_fair_refusal(bad, commands) }
 
   var strokes = List<Stroke>(), previous = @newest
   for index, command in commands {

@@ -56,6 +56,12 @@ test "a batch with a bad command is refused whole" {
   expect beam.run(100) == [(5, 10, 15)]
 }
 
+test "a batch may use up the whole clock" {
+  var beam = new_beam()
+  beam.submit([line_to(5, due: Int.max_value() - 9), line_to(9, due: Int.max_value() - 9)])
+  expect beam.free_at() == Int.max_value()
+}
+
 fn refusal(edit beam: Beam, commands: [Command]) -> BadCommand? {
   beam.submit(commands) catch e { return e }
   none

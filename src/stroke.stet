@@ -59,6 +59,14 @@ pub spec fn Stroke.is_paced(self, speeds: Speeds) -> Bool {
       or not can_travel(@from, @command.target(), limit, @arrival - @start - 1))
 }
 
+// Whether there's too little of the clock left for the command, even at the speed limit.
+pub spec fn Command.outlasts_clock(self, from: Point, free_at: Int, speeds: Speeds) -> Bool {
+  limit = if @action is :line { speeds.draw } else { speeds.move }
+  stay = if @action is :dot { @duration } else { 0 }
+  left = Int.max_value() - max(@due, free_at)
+  @duration > left or not can_travel(from, @target(), limit, left - stay)
+}
+
 // Times a command for a beam that will be at `from`, with nothing to do, at `free_at`. Returns none
 // if it would end after the last time that an Int can hold.
 pub fn plan(command: Command, from: Point, free_at: Nanoseconds, speeds: Speeds) -> Stroke? {
@@ -69,6 +77,7 @@ pub fn plan(command: Command, from: Point, free_at: Nanoseconds, speeds: Speeds)
   }
 
   claim if result is some(stroke) { stroke.is_paced(speeds) }
+  claim (result is none) == command.outlasts_clock(from, free_at, speeds)
 
   shortest = travel_time(from, command.target(), speeds.limit(command.action))
   (trip, stay) = match command.action {

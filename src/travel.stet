@@ -20,6 +20,7 @@ pub fn travel_time(from: Point, to: Point, speed: Speed) -> Nanoseconds {
   // It's enough time, and a nanosecond less isn't.
   claim can_travel(from, to, speed, result)
   claim not can_travel(from, to, speed, result - 1)
+  claim every allowed: Int { can_travel(from, to, speed, allowed) == (allowed >= result) }
 
   across = (i128(to.x) - from.x) * nanoseconds_per_second
   up = (i128(to.y) - from.y) * nanoseconds_per_second
@@ -27,6 +28,11 @@ pub fn travel_time(from: Point, to: Point, speed: Speed) -> Nanoseconds {
   time = distance.ceil_div(speed)
   proof squares_keep_order(distance, speed * time)
   proof squares_keep_order(speed * (time - 1), distance - 1)
+  prove every allowed: Int { can_travel(from, to, speed, allowed) == (allowed >= time) } by {
+    squares_keep_order(speed * time, speed * allowed)
+    squares_keep_order(speed * allowed, speed * (time - 1))
+  }
+
   time
 }
 
