@@ -168,6 +168,12 @@ spec fn is_as_last_left(screen: Screen) -> Bool {
 
 // Writes the average light of each pixel over the last frame, row by row from the top left.
 export fn Display.read_light(self, edit image: [Light]) fails BadBuffer {
+  spec size = @screen.across.pixels * @screen.up.pixels
+  claim fails == (image.size < size)
+  claim every i, light in image {
+    identical(light, if succeeds and i < size { @screen.light(i) } else { (old image)[i] })
+  }
+
   pixels = @screen.across.pixels * @screen.up.pixels
   if image.size < pixels { fail :too_small }
   for pixel in 0..pixels { image[pixel] = @screen.light(pixel) }
@@ -176,6 +182,24 @@ export fn Display.read_light(self, edit image: [Light]) fails BadBuffer {
 // Writes the last frame as opaque sRGB pixels, 0xAARRGGBB, row by row from the top left. Each row
 // starts `stride` pixels after the one above, and whatever lies between rows is left alone.
 export fn Display.read_pixels(self, edit image: [u32], stride: Int) fails BadBuffer {
+  spec columns = @screen.across.pixels
+  spec rows = @screen.up.pixels
+  claim fails == (stride < columns or image.size < stride * (rows - 1) + columns)
+  claim if fails { image == old image }
+  claim if succeeds {
+    every y in 0..rows {
+      every x in 0..columns {
+        image[y * stride + x] == tone.pixel(@screen.light(y * columns + x))
+      }
+    }
+  }
+
+  claim if succeeds {
+    every i, pixel in image {
+      if i >= rows * stride or i % stride >= columns { pixel == (old image)[i] }
+    }
+  }
+
   (width, height) = (@screen.across.pixels, @screen.up.pixels)
   if stride < width { fail :rows_overlap }
   if i128(stride) * (height - 1) + width > image.size { fail :too_small }

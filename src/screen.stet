@@ -219,10 +219,21 @@ simd fn Screen.stamp(edit self, x: F64, y: F64, pulse: Cell) {
 
 // The average light of a pixel in the latest frame. Pixels are counted row by row, from the top.
 pub inline fn Screen.light(self, pixel: Int) -> Light {
+  claim identical(result.red, @mix(pixel, @fast.red, @slow.red))
+  claim identical(result.green, @mix(pixel, @fast.green, @slow.green))
+  claim identical(result.blue, @mix(pixel, @fast.blue, @slow.blue))
+
   (fast, slow) = (@cells[pixel][fast_light], @cells[pixel][slow_light])
   Light {
     red: fast * @fast.red + slow * @slow.red,
     green: fast * @fast.green + slow * @slow.green,
     blue: fast * @fast.blue + slow * @slow.blue,
   }
+}
+
+// One color of a pixel, given how much of that color each glow has.
+spec fn Screen.mix(self, pixel: Int, in_fast: F32, in_slow: F32) -> F32 {
+  require 0 <= pixel < @cells.size
+
+  @cells[pixel][fast_light] * in_fast + @cells[pixel][slow_light] * in_slow
 }
