@@ -103,6 +103,46 @@ test "bad settings are refused by name" {
   }
 }
 
+test "both sides and every color of both glows are checked" {
+  side = each(0, 16_385)
+  expect Display.new(Settings { image_width: side }) fails :image_size
+  expect Display.new(Settings { image_height: side }) fails :image_size
+  expect new_display(Settings { grid_width: 0 }) fails :grid_size
+
+  (good, level) = (default_settings().slow, each(F32(-0.1), F32(1.1), F32.nan()))
+  expect new_display(Settings { slow: Glow { ..good, decay: 0 } }) fails :decay
+  for bad in [
+    Glow { ..good, red: level },
+    Glow { ..good, green: level },
+    Glow { ..good, blue: level },
+  ] {
+    expect new_display(Settings { fast: bad }) fails :color
+    expect new_display(Settings { slow: bad }) fails :color
+  }
+}
+
+test "settings at their limits are accepted" {
+  glow = Glow { decay: 1, red: 0.0, green: 1.0, blue: 0.0 }
+  expect Display.new(Settings {
+    image_width: 1,
+    image_height: 1,
+    grid_width: 1,
+    grid_height: 1,
+    draw_speed: 1,
+    move_speed: 1,
+    refresh_period: 1,
+    spot_width: 1.0,
+    brightness: 0.0,
+    fast: glow,
+    slow: glow,
+  }) succeeds
+
+  expect new_display(Settings {
+    brightness: 1e12,
+    slow: Glow { ..glow, decay: Int.max_value() },
+  }) succeeds
+}
+
 test "a buffer that's too small is refused" {
   var image = List.filled(63, Light { red: 0.0, green: 0.0, blue: 0.0 })
   expect new_display().read_light(edit image) fails :too_small

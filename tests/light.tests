@@ -1,7 +1,7 @@
 import ../phosphor { Display }
 import ../src/settings { Settings }
 import ../src/stroke { Action, Command }
-import ./helpers { Photo, black, level_line, photograph, small }
+import ./helpers { Photo, black, level_line, light_across_line, photograph, small, whole_image }
 
 fn first_frame(commands: [Command]) -> Photo {
   var display = Display.new(small)
@@ -123,6 +123,35 @@ test "a line keeps its brightness and place when the grid is stretched" {
   photo = photograph(edit display, 1000)
   expect photo.at(12, 7).red.is_near(1.0, 0.005)
   expect photo.at(12, 4).red.is_near(0.5, 0.005) and photo.at(12, 10).red.is_near(0.5, 0.005)
+}
+
+test "a line's total light follows the spot's width, even one that's far narrower than a pixel" {
+  settings = Settings {
+    ..small,
+    image_width: each(24, 32, 80),
+    image_height: each(9, 24, 60),
+    spot_width: each(0.001, 0.5, 1.4, 2.0),
+    brightness: 3.0,
+  }
+
+  var display = Display.new(settings)
+  display.submit(level_line(12))
+  _ = display.advance(1000)
+
+  pixel_area = 32.0 * 24.0 / F64(settings.image_width * settings.image_height)
+  total = whole_image(display, settings).sum(light => F64(light.red)) * pixel_area
+  expect (total / (24.0 * light_across_line(settings))).is_near(1.0, 1e-5)
+}
+
+test "a narrow spot is widened to about 1.4 pixels" {
+  var display = Display.new(Settings { ..small, spot_width: each(0.001, 1.4) })
+  display.submit([Command { due: 0, action: :dot, x: 9, y: 9, duration: 100 }])
+  photo = photograph(edit display, 1000)
+
+  // A Gaussian that's 1.41 wide at half of its peak is down to a quarter, 1 from its center.
+  for (x, y) in [(8, 9), (10, 9), (9, 8), (9, 10)] {
+    expect (photo.at(x, y).red / photo.at(9, 9).red).is_near(0.25, 0.002)
+  }
 }
 
 // The levels are the integral of the spot along each line.
