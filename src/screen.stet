@@ -34,6 +34,9 @@ const closest_spacing = 0.02
 // Within those limits, a slow beam gets this many spots in a refresh, so that it isn't seen to hop.
 const spots_per_refresh = 100.0
 
+// A longer refresh counts as 1/60 s, since the player's frames don't get longer with it.
+const longest_refresh = 16_666_667
+
 pub data Frame { start: Nanoseconds, end: Nanoseconds } where start < end
 
 // A color in linear light, which has no upper limit.
@@ -46,7 +49,8 @@ pub type Screen {
   slow: Glow,
   // The charge that the beam delivers in a nanosecond, at full intensity.
   power: F64,
-  refresh_period: F64,
+  // How long a slow beam should stay on each spot, in nanoseconds.
+  dwell: F64,
   // Row by row, from the top.
   cells: List<Cell>,
 } where cells.size == across.pixels * up.pixels
@@ -58,7 +62,7 @@ pub spec fn Screen.has_settings_of(self, other: Screen) -> Bool {
     and identical(@fast, other.fast)
     and identical(@slow, other.slow)
     and identical(@power, other.power)
-    and identical(@refresh_period, other.refresh_period)
+    and identical(@dwell, other.dwell)
 }
 
 pub fn Screen.new(settings: Settings) -> Screen fails BadSetting {
@@ -77,8 +81,8 @@ pub fn Screen.new(settings: Settings) -> Screen fails BadSetting {
   }
 
   cells = List.filled(across.pixels * up.pixels, [F32(0); 4])
-  refresh_period = F64(settings.refresh_period)
-  Screen { across, up, fast: settings.fast, slow: settings.slow, power, refresh_period, cells }
+  dwell = F64(min(settings.refresh_period, longest_refresh)) / spots_per_refresh
+  Screen { across, up, fast: settings.fast, slow: settings.slow, power, dwell, cells }
 }
 
 // Begins a frame with the light that earlier frames left behind.
@@ -153,7 +157,7 @@ fn Screen.draw(edit self, glide: Glide, start: Nanoseconds, end: Nanoseconds, fr
   (from_x, to_x) = (@across.position(glide.from.x), @across.position(glide.to.x))
   (from_y, to_y) = (@up.position(glide.from.y), @up.position(glide.to.y))
   length = ((to_x - from_x) / @across.deviation).hypot((to_y - from_y) / @up.deviation)
-  spots = spots_in_line(length, F64(glide.end - glide.start) / @refresh_period)
+  spots = spots_in_line(length, F64(glide.end - glide.start) / @dwell)
   time_per_spot = F64(glide.end - glide.start) / spots
 
   // Times count from the start of the glide, so that they stay precise however late the clock is.
@@ -179,9 +183,9 @@ fn Screen.draw(edit self, glide: Glide, start: Nanoseconds, end: Nanoseconds, fr
   }
 }
 
-// The length is in standard deviations, and the duration in refresh periods.
+// The length is in standard deviations, and the duration in dwells.
 fn spots_in_line(length: F64, duration: F64) -> F64 {
-  wanted = (duration * spots_per_refresh).clamp(length / widest_spacing, length / closest_spacing)
+  wanted = duration.clamp(length / widest_spacing, length / closest_spacing)
   max(wanted.ceil(), 1.0)
 }
 

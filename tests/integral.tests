@@ -1,0 +1,155 @@
+// One stroke that frames cut at any point, on displays of many kinds, against a plain integral
+// along its path. Every pixel of every frame is compared. README.md's figures come from here.
+
+import ../phosphor { Display }
+import ../src/settings { Glow, Settings }
+import ../src/stroke { Command }
+import ../src/travel { Point }
+import ./helpers { small, whole_image }
+
+const millisecond = 1_000_000
+const second = 1_000_000_000
+
+// The area under a Gaussian that's 1 high, and 1 wide at half of that.
+const bell_area = 1.064467
+
+// The beam shines from `start` for `duration`. It's a dot if `from` and `to` are the same.
+data Scene { settings: Settings, from: Point, to: Point, start: Int, duration: Int }
+
+// The spot's width across and up, in grid units, once it has been widened.
+fn Scene.spot(self) -> (F64, F64) {
+  Settings { grid_width, grid_height, image_width, image_height, spot_width, .. } = @settings
+  (
+    max(spot_width, 1.4129 * F64(grid_width) / F64(image_width)),
+    max(spot_width, 1.4129 * F64(grid_height) / F64(image_height)),
+  )
+}
+
+fn Scene.length_in_spots(self) -> F64 {
+  (F64(@to.x - @from.x) / @spot().0).hypot(F64(@to.y - @from.y) / @spot().1)
+}
+
+// The share of the spot in one grid unit, at the center of each pixel of one axis.
+fn profile(center: F64, width: F64, units: i32, pixels: Int) -> List<F64> {
+  List.filled_by(pixels, pixel => {
+    radii = ((F64(pixel) + 0.5) * F64(units) / F64(pixels) - 0.5 - center) / (width / 2.0)
+    (-radii * radii).exp2() / (width * bell_area)
+  })
+}
+
+// The charge that each pixel gets in a nanosecond, when the beam has come this much of the way.
+fn Scene.charging(self, way: F64) -> List<F64> {
+  s = @settings
+  x = F64(@from.x) + way * F64(@to.x - @from.x)
+  y = F64(@from.y) + way * F64(@to.y - @from.y)
+  units_per_refresh = F64(s.draw_speed) * F64(s.refresh_period) / F64(second)
+  power = s.brightness * s.spot_width * bell_area * units_per_refresh
+
+  columns = profile(x, @spot().0, s.grid_width, s.image_width)
+  rows = profile(y, @spot().1, s.grid_height, s.image_height).reversed()
+  rows.flat_map(row => columns.map(column => power * row * column))
+}
+
+// For each pixel, one glow's charge, and how much it has given off in this frame.
+data PlainGlow { decay: F64, charges: List<F64>, shown: List<F64> }
+
+fn PlainGlow.run(edit self, time: F64, charging: [F64]) {
+  faded = -(-time / @decay).expm1()
+  for pixel, rate in charging {
+    gain = (rate * @decay - @charges[pixel]) * faded
+    @charges[pixel] = @charges[pixel] * (-time / @decay).exp() + rate * @decay * faded
+    @shown[pixel] += rate * time - gain
+  }
+}
+
+// Ends a frame, and returns the worst pixel's error as a share of the brightest pixel's light.
+fn PlainGlow.end_frame(edit self, time: F64, image: [F32]) -> F64 {
+  var peak = 0.0, worst = 0.0
+  for pixel, light in image {
+    expect light.is_finite()
+    expected = replace(edit @shown[pixel], 0.0) / time
+    peak = max(peak, expected)
+    worst = max(worst, (F64(light) - expected).abs())
+  }
+
+  // A glow below 1e-12 may be dropped.
+  if worst <= 1e-12 { 0.0 } else { (worst - 1e-12) / peak }
+}
+
+// How far off one glow was in one frame. The frame ended at `end`, and the beam shone for `lit`.
+data Comparison { end: Int, lit: Int, decay: F64, error: F64 }
+
+fn Scene.compare(self, frame_ends: [Int]) -> List<Comparison> {
+  var display = Display.new(@settings), comparisons = List<Comparison>(), now = 0
+  display.submit([
+    Command { due: 0, action: :move, x: @from.x, y: @from.y },
+    Command {
+      due: @start,
+      action: if @from == @to { :dot } else { :line },
+      x: @to.x,
+      y: @to.y,
+      duration: @duration,
+    },
+  ])
+  expect display.free_at() == @start + @duration
+
+  dark = List.filled(@settings.image_width * @settings.image_height, 0.0)
+  var glows = [@settings.fast, @settings.slow].map(glow => PlainGlow {
+    decay: F64(glow.decay),
+    charges: dark,
+    shown: dark,
+  })
+
+  for end in frame_ends {
+    (on, off) = (@start.clamp(now, end), (@start + @duration).clamp(now, end))
+
+    // In each step, the beam moves no more than a 200th of its width.
+    steps =
+      (200.0 * @length_in_spots() * F64(off - on) / F64(@duration)).to_int_clamped(0, second) + 1
+    step_time = F64(off - on) / F64(steps)
+    for step in 0..steps {
+      charging = @charging((F64(on - @start) + (F64(step) + 0.5) * step_time) / F64(@duration))
+      for edit glow in glows { glow.run(step_time, charging) }
+    }
+
+    _ = display.advance(end)
+    image = whole_image(display, @settings)
+    for i, levels in [image.map(light => light.red), image.map(light => light.green)] {
+      glows[i].run(F64(end - off), dark)
+      error = glows[i].end_frame(F64(end - now), levels)
+      comparisons.push(Comparison { end, lit: off - on, decay: glows[i].decay, error })
+    }
+
+    now = end
+  }
+
+  comparisons
+}
+
+// A line of 40 units with the default spot and decays, whose fast glow is red and slow one green.
+fn crawl(refresh_period: Int, duration: Int) -> Scene {
+  defaults = Settings {}
+  settings = Settings {
+    image_width: 48,
+    image_height: 12,
+    grid_width: 48,
+    grid_height: 12,
+    refresh_period,
+    fast: Glow { ..small.fast, decay: defaults.fast.decay },
+    slow: Glow { ..small.slow, decay: defaults.slow.decay },
+  }
+
+  Scene {
+    settings,
+    from: Point { x: 4, y: 6 },
+    to: Point { x: 44, y: 6 },
+    start: millisecond,
+    duration,
+  }
+}
+
+test "a slow line glides, however long the refresh period is" {
+  scene = crawl(each(60 * second, second / 60), each(8 * second, second / 5))
+  frame_ends = List.filled_by(scene.duration * 60 / second + 3, i => (i + 1) * second / 60)
+  expect (scene.compare(frame_ends).map(frame => frame.error).max() else 1.0) <= 0.03
+}
