@@ -49,8 +49,10 @@ pub fn whole_image(display: Display, settings: Settings) -> List<Light> {
   image
 }
 
-// The light in one grid unit of a line that's drawn at full speed in each refresh. The factor is
-// the area under a Gaussian that's 1 high, and 1 wide at half of that.
+// The area under a Gaussian that's 1 high, and 1 wide at half of that.
+pub const bell_area = 1.064467
+
+// The light in one grid unit of a line that's drawn at full speed in each refresh.
 pub fn light_across_line(settings: Settings) -> F64 {
-  settings.brightness * settings.spot_width * 1.064467
+  settings.brightness * settings.spot_width * bell_area
 }

@@ -1,17 +1,15 @@
 // One stroke that frames cut at any point, on displays of many kinds, against a plain integral
 // along its path. Every pixel of every frame is compared. README.md's figures come from here.
 
+import random { Rng }
 import ../phosphor { Display }
 import ../src/settings { Glow, Settings }
 import ../src/stroke { Command }
 import ../src/travel { Point }
-import ./helpers { small, whole_image }
+import ./helpers { bell_area, small, whole_image }
 
 const millisecond = 1_000_000
 const second = 1_000_000_000
-
-// The area under a Gaussian that's 1 high, and 1 wide at half of that.
-const bell_area = 1.064467
 
 // The beam shines from `start` for `duration`. It's a dot if `from` and `to` are the same.
 data Scene { settings: Settings, from: Point, to: Point, start: Int, duration: Int }
@@ -151,5 +149,73 @@ fn crawl(refresh_period: Int, duration: Int) -> Scene {
 test "a slow line glides, however long the refresh period is" {
   scene = crawl(each(60 * second, second / 60), each(8 * second, second / 5))
   frame_ends = List.filled_by(scene.duration * 60 / second + 3, i => (i + 1) * second / 60)
-  expect (scene.compare(frame_ends).map(frame => frame.error).max() else 1.0) <= 0.03
+  for frame in scene.compare(frame_ends) { expect frame.error <= 0.03 }
+}
+
+// Each order of magnitude is as likely as any other.
+fn any_size(edit rng: Rng, low: Int, high: Int) -> Int {
+  (F64(low) * (F64(high) / F64(low)).pow(rng.float())).to_int_clamped(low, high)
+}
+
+fn any_point(edit rng: Rng, settings: Settings) -> Point {
+  Point { x: i32(rng.below(settings.grid_width)), y: i32(rng.below(settings.grid_height)) }
+}
+
+fn any_settings(edit rng: Rng) -> Settings {
+  (grid_width, grid_height) = (i32(any_size(edit rng, 4, 1000)), i32(any_size(edit rng, 4, 1000)))
+  Settings {
+    image_width: any_size(edit rng, 4, 32),
+    image_height: any_size(edit rng, 4, 16),
+    grid_width,
+    grid_height,
+    draw_speed: any_size(edit rng, 100, second),
+    move_speed: 1000 * second,
+    refresh_period: any_size(edit rng, 1000, 100 * second),
+    spot_width: F64(min(grid_width, grid_height)) * F64(any_size(edit rng, 10, 1000)) / 1000.0,
+    brightness: F64(any_size(edit rng, 1, 1000)) / 100.0,
+    fast: Glow { ..small.fast, decay: any_size(edit rng, 1, second) },
+    slow: Glow { ..small.slow, decay: any_size(edit rng, 1000, 100 * second) },
+  }
+}
+
+// A line on the screen, at any speed from the limit down to a thirtieth of it.
+fn any_line(edit rng: Rng) -> Scene {
+  settings = any_settings(edit rng)
+  (from, to) = (any_point(edit rng, settings), any_point(edit rng, settings))
+  seconds = F64(to.x - from.x).hypot(F64(to.y - from.y)) / F64(settings.draw_speed)
+  shortest = (seconds * F64(second)).to_int() else panic("the grid is small")
+  duration = (shortest + 1) * any_size(edit rng, 1, 30)
+  Scene { settings, from, to, start: any_size(edit rng, 2, 1 << 62), duration }
+}
+
+// One frame up to the stroke's start, and then ten uneven ones.
+fn any_frame_ends(edit rng: Rng, scene: Scene) -> List<Int> {
+  var ends: List<Int> = [scene.start - 1]
+  for i in 0..10 {
+    ends.push(ends[i] + any_size(edit rng, scene.duration / 300 + 1, 2 * scene.duration))
+  }
+
+  ends
+}
+
+// A line is drawn in hops, which blend unless a glow shows less than a brief time of the drawing.
+// Then its light may be half a hop out of place, which changes a pixel by up to 37% of the peak.
+test "a line is within 3% of the integral, unless a frame shows only its briefest part" (
+  seed: u64,
+) {
+  var rng = random.new(seed)
+  scene = any_line(edit rng)
+  brief = min(F64(millisecond), F64(scene.duration) / scene.length_in_spots())
+
+  for Comparison { end, lit, decay, error } in scene.compare(any_frame_ends(edit rng, scene)) {
+    hops_blend = F64(lit) >= brief or (F64(end - scene.start) >= brief and decay >= brief)
+    expect error <= if hops_blend { 0.03 } else { 0.4 }
+  }
+}
+
+test "a dot is within 1% of the integral in every frame" (seed: u64) {
+  var rng = random.new(seed)
+  line = any_line(edit rng)
+  dot = Scene { ..line, to: line.from }
+  for frame in dot.compare(any_frame_ends(edit rng, dot)) { expect frame.error <= 0.01 }
 }

@@ -5,7 +5,7 @@ import ../phosphor { Display }
 import ../src/settings { Glow, Settings }
 import ../src/stroke { Action, Command }
 import ../src/travel { Nanoseconds, Speed }
-import ./helpers { Photo, height, photograph, small, width }
+import ./helpers { Photo, height, photograph, small, whole_image, width }
 
 // The library drops a glow once it has faded below this, so that the screen gets back to black.
 const faintest = 1e-12
@@ -152,5 +152,45 @@ test "several short frames average out to one long one" (drawing: Drawing, frame
   for i, light in photograph(edit whole, now).pixels {
     expect light.red.is_near(sums[i].0 / F32(now), 1e-5 * light.red + F32(faintest))
     expect light.green.is_near(sums[i].1 / F32(now), 1e-5 * light.green + F32(faintest))
+  }
+}
+
+// The fast and the slow light of each pixel over one second, in which three lines are drawn.
+fn light_of_a_second(frames: Int, slow_decay: Int) -> List<(F64, F64)> {
+  second = 1_000_000_000
+  settings = Settings {
+    image_width: 4,
+    image_height: 4,
+    fast: Glow { ..small.fast, decay: 4_000_000 },
+    slow: Glow { ..small.slow, decay: slow_decay },
+  }
+
+  var display = Display.new(settings), sums = List.filled(16, (0.0, 0.0)), now = 0
+  display.submit([
+    Command { due: 0, action: :line, x: 1000, y: 900 },
+    Command { due: 0, action: :line, x: 100, y: 800, duration: second / 3 },
+    Command { due: second / 2, action: :line, x: 900, y: 50 },
+  ])
+
+  for frame in 1..=frames {
+    until = frame * second / frames
+    _ = display.advance(until)
+    for i, light in whole_image(display, settings) {
+      sums[i].0 += F64(light.red) * F64(until - now)
+      sums[i].1 += F64(light.green) * F64(until - now)
+    }
+
+    now = until
+  }
+
+  sums
+}
+
+// Each frame rounds the charge that's kept by up to 1e-7.
+test "from 24 to 1,000 frames a second, each pixel gives the same light" {
+  slow_decay = each(200_000_000, 60_000_000_000)
+  whole = light_of_a_second(1, slow_decay)
+  for i, (fast, slow) in light_of_a_second(each(24, 60, 144, 1000), slow_decay) {
+    expect fast.is_near(whole[i].0, 1e-4 * fast) and slow.is_near(whole[i].1, 1e-4 * slow)
   }
 }
