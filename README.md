@@ -67,18 +67,43 @@ These are for one server core, with a beam that's lit all the time, and include 
 
 So for a 4K window at 60 frames a second, ask for a smaller image and scale it up.
 
+## How exact the light is
+
+These figures are tested, and not proved. They compare one glow of a stroke on the screen with a plain integral along its path, and give the worst pixel's error as a share of that frame's brightest pixel (tests/integral.tests).
+
+A line is drawn in hops of up to a quarter of the spot's width. Call a time *brief* if it's under 1 ms, and also too short for the beam to move by the spot's width. That's 2 µs by default, at full speed.
+
+| What a frame shows | It's within |
+|-|-|
+| A dot | 1% |
+| A line that was being drawn for more than a brief part of this frame | 3% |
+| A line that began more than a brief time ago, in a glow whose decay isn't brief | 3% |
+| Any other line, such as one that began just as the frame ended. Its light may be half a hop out of place | 40% |
+
+Light is kept in 32-bit floats, and so is rounded. From 24 to 1,000 frames a second, a pixel's light over a second is the same to 0.01%. A line that's drawn 5,000 times within its glow's decay time loses 0.03%. Rounding grows beyond that, and a glow doesn't fade at all in a frame that's under 3e-8 of its decay time, which is 6 ns by default.
+
 ## What's proved
 
-- Each accepted command joins the queue once, in order. A refused batch changes nothing.
+- Each accepted command joins the queue once, in order. A batch is refused just if it has a negative time, goes backward or would outlast the clock. The refusal names the first such command and its fault, and changes nothing.
 - The beam does one command at a time. Each starts where the last ended, as soon as it's due and the beam is free, and takes just as long as the speed limit and its duration call for, however long the queue is.
 - A frame takes from the queue, in order, exactly the part of each command's time that falls inside it. A command that's cut short carries on from the same nanosecond, and leaves the queue only when it's finished.
-- Drawing a move, a command of intensity 0 or the way to a dot leaves the screen as it was.
-- A frame is reported as behind exactly when the rule above says so, and its counts of finished and pending commands add up.
+- A frame fades the screen once, and then draws each of those parts that's lit, once and in order, with its own ends, times and intensity. Nothing else changes the screen, however busy the picture is or however far behind. This stops at the calls of `Screen.fade` and `Screen.draw`: the light that they work out is only tested.
+- A move, a command of intensity 0 or the way to a dot leaves the screen as it was.
+- A frame is reported as behind exactly when the rule above says so. Its lag, and its counts of finished and pending commands, are exact.
+- `free_at` is when the last command in the queue will end, or the end of the last frame if that's later. So it's never in the past.
+- `read_light` and `read_pixels` refuse a buffer just if the image doesn't fit it, or its rows would overlap. They write every pixel in its place, and nothing else. Each color of a pixel's light is the sum of both glows' shares. Turning it into sRGB is only tested.
+- A display has the speeds and the refresh period that you gave it, and no call changes any of its settings.
+
+These are about calls that return, and don't rule out the failures at run time that are described below.
 
 ## What's only tested
 
-- Turning those parts of commands into light: its place, brightness, fading, flicker and color. Images are compared with a plain simulation of each nanosecond, to within about 3% of a line's brightness, and several short frames have to average out to one long one.
-- Which batches, settings and buffers are accepted, and which are refused.
-- The C interface and the demo (test/hosts.sh).
+- The light itself: its place, brightness, fading and flicker, and how the settings give the spot, the beam's power and the glows' colors. Besides the figures above, drawings of several commands, which may leave the screen, are compared with a simulation of each nanosecond. That's on one small display, in frames that end after the drawing does. On that display, any short frames have to average out to one long one.
+- That every stroke's light adds up: for each of 3,000 dashes, from on time to years late, and for 3 million strokes together.
+- That a narrow spot keeps its total light.
+- Which settings are accepted, and which are refused.
+- The C interface and the demo (test/hosts.sh), and that the released header lists its claims as proved (test/header.sh).
+
+## What's checked at run time
 
 Some indexes and sums are checked at run time, and tests with extreme settings and commands trip none of them. A failed check, a lack of memory or an `action` that isn't one of the three ends the process, unless the call is inside `phosphor_TRY` (see phosphor_rt.h).
