@@ -80,7 +80,7 @@ A line is drawn in hops of up to a quarter of the spot's width. Call a time *bri
 | A line that began more than a brief time ago, in a glow whose decay isn't brief | 3% |
 | Any other line, such as one that began just as the frame ended. Its light may be half a hop out of place | 40% |
 
-Light is kept in 32-bit floats, and so is rounded. From 24 to 1,000 frames a second, a pixel's light over a second is the same to 0.01%. A line that's drawn 5,000 times within its glow's decay time loses 0.03%. Rounding grows beyond that, and a glow doesn't fade at all in a frame that's under 3e-8 of its decay time, which is 6 ns by default.
+Light is kept in 32-bit floats, and so is rounded. From 24 to 1,000 frames a second, with the default decays or one of a minute, a pixel's light over a second is the same to 0.01%. A line that's drawn 5,000 times within its glow's decay time loses about 0.03%. Rounding grows beyond that, and a glow doesn't fade at all in a frame that's under 3e-8 of its decay time, which is 6 ns by default.
 
 ## What's proved
 
