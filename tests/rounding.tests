@@ -1,0 +1,72 @@
+// A glow is added to by every stroke and faded by every frame, and rounding mustn't build up.
+
+import ../phosphor { Display }
+import ../src/settings { Glow, Settings }
+import ../src/stroke { Command }
+import ./helpers { small, whole_image }
+
+const second = 1_000_000_000
+
+// It's bright enough to show even the longest glow.
+const one_pixel = Settings { ..small, image_width: 1, image_height: 1, brightness: 1e17 }
+
+fn display_with_decay(decay: Int) -> Display {
+  Display.new(Settings {
+    ..one_pixel,
+    fast: Glow { ..small.fast, decay },
+    slow: Glow { ..small.slow, decay },
+  })
+}
+
+fn dots(count: Size, duration: Int) -> List<Command> {
+  List.filled(count, Command { due: 0, action: :dot, x: 0, y: 0, duration })
+}
+
+// Runs even frames from `start` to `end`, and returns the average light of both glows together.
+fn average_light(edit display: Display, start: Int, end: Int, frames: Int = 1) -> F64 {
+  var sum = 0.0, now = start
+  for frame in 1..=frames {
+    until = start + (end - start) * frame / frames
+    _ = display.advance(until)
+    light = whole_image(display, one_pixel)[0]
+    sum += (F64(light.red) + F64(light.green)) * F64(until - now)
+    now = until
+  }
+
+  sum / F64(end - start)
+}
+
+test "a glow of a minute fades to 1/e in a minute, at any frame rate" {
+  rate = each(24, 144, 1000)
+  var display = display_with_decay(60 * second)
+  display.submit(dots(1, 5000))
+  _ = display.advance(second)
+
+  first = average_light(edit display, second, 2 * second, rate)
+  _ = average_light(edit display, 2 * second, 61 * second, 59 * rate)
+  last = average_light(edit display, 61 * second, 62 * second, rate)
+  expect (last / first).is_near(0.3678794, 1e-6)
+}
+
+test "short dots add their light to a glow that has built up for a minute" {
+  var steady = display_with_decay(60 * second)
+  steady.submit(dots(1, 60 * second))
+  _ = steady.advance(60 * second)
+
+  var plotted = copy steady
+  steady.submit(dots(1, second / 10))
+  plotted.submit(dots(100_000, 1000))
+  _ = steady.advance(61 * second)
+  _ = plotted.advance(61 * second)
+
+  expected = average_light(edit steady, 61 * second, 62 * second)
+  expect (average_light(edit plotted, 61 * second, 62 * second) / expected).is_near(1.0, 1e-6)
+}
+
+// The charge rises evenly while the dot shines, and then stays.
+test "a glow that never fades shows half of its light while it's being drawn" {
+  var display = display_with_decay(Int.max_value())
+  display.submit(dots(1, 500))
+  during = average_light(edit display, 0, 500)
+  expect (during / average_light(edit display, 500, 1000)).is_near(0.5, 1e-6)
+}
