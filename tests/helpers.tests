@@ -1,5 +1,6 @@
 // A small display for tests to measure, with one pixel to each grid unit.
 
+import random { Rng }
 import ../phosphor { Display }
 import ../src/screen { Light }
 import ../src/settings { Glow, Settings }
@@ -55,4 +56,9 @@ pub const bell_area = 1.064467
 // The light in one grid unit of a line that's drawn at full speed in each refresh.
 pub fn light_across_line(settings: Settings) -> F64 {
   settings.brightness * settings.spot_width * bell_area
+}
+
+// Each order of magnitude is as likely as any other.
+pub fn any_size(edit rng: Rng, low: Int, high: Int) -> Int {
+  (F64(low) * (F64(high) / F64(low)).pow(rng.float())).to_int_clamped(low, high)
 }

@@ -6,7 +6,7 @@ import ../phosphor { Display }
 import ../src/settings { Glow, Settings }
 import ../src/stroke { Command }
 import ../src/travel { Point }
-import ./helpers { bell_area, small, whole_image }
+import ./helpers { any_size, bell_area, small, whole_image }
 
 const millisecond = 1_000_000
 const second = 1_000_000_000
@@ -150,11 +150,6 @@ test "a slow line glides, however long the refresh period is" {
   scene = crawl(each(60 * second, second / 60), each(8 * second, second / 5))
   frame_ends = List.filled_by(scene.duration * 60 / second + 3, i => (i + 1) * second / 60)
   for frame in scene.compare(frame_ends) { expect frame.error <= 0.03 }
-}
-
-// Each order of magnitude is as likely as any other.
-fn any_size(edit rng: Rng, low: Int, high: Int) -> Int {
-  (F64(low) * (F64(high) / F64(low)).pow(rng.float())).to_int_clamped(low, high)
 }
 
 fn any_point(edit rng: Rng, settings: Settings) -> Point {

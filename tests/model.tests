@@ -186,11 +186,10 @@ fn light_of_a_second(frames: Int, slow_decay: Int) -> List<(F64, F64)> {
   sums
 }
 
-// Each frame rounds the charge that's kept by up to 1e-7.
 test "from 24 to 1,000 frames a second, each pixel gives the same light" {
   slow_decay = each(200_000_000, 60_000_000_000)
   whole = light_of_a_second(1, slow_decay)
   for i, (fast, slow) in light_of_a_second(each(24, 60, 144, 1000), slow_decay) {
-    expect fast.is_near(whole[i].0, 1e-4 * fast) and slow.is_near(whole[i].1, 1e-4 * slow)
+    expect fast.is_near(whole[i].0, 1e-6 * fast) and slow.is_near(whole[i].1, 1e-6 * slow)
   }
 }

@@ -1,9 +1,10 @@
 // A glow is added to by every stroke and faded by every frame, and rounding mustn't build up.
 
+import random
 import ../phosphor { Display }
 import ../src/settings { Glow, Settings }
 import ../src/stroke { Command }
-import ./helpers { small, whole_image }
+import ./helpers { any_size, small, whole_image }
 
 const second = 1_000_000_000
 
@@ -69,4 +70,23 @@ test "a glow that never fades shows half of its light while it's being drawn" {
   display.submit(dots(1, 500))
   during = average_light(edit display, 0, 500)
   expect (during / average_light(edit display, 500, 1000)).is_near(0.5, 1e-6)
+}
+
+test "any glow gives the same light, however finely it's cut into commands and frames" (seed: u64) {
+  var rng = random.new(seed)
+  (count, duration) = (any_size(edit rng, 1, 20_000), any_size(edit rng, 1, second))
+  end = count * duration * any_size(edit rng, 1, 100)
+  frames = any_size(edit rng, 1, min(end, 20_000))
+
+  var whole = display_with_decay(any_size(edit rng, 1, Int.max_value()))
+  var cut = copy whole
+  whole.submit(dots(1, count * duration))
+  cut.submit(dots(count, duration))
+
+  // The second period shows the charge that the first left. A glow below 1e-12 may be dropped.
+  for start in [0, end] {
+    expected = average_light(edit whole, start, start + end)
+    light = average_light(edit cut, start, start + end, frames)
+    expect light.is_near(expected, 1e-6 * expected + 2e-12)
+  }
 }

@@ -69,13 +69,12 @@ static double light_of_strokes(int strokes, phosphor_Glow glow) {
   return total;
 }
 
-// That's 16,667 strokes in a frame, and a lag that grows to three seconds. The slow glow holds
-// 5,000 passes at once, so its floats round off 0.03% of their light.
+// That's 16,667 strokes in a frame, and a lag that grows to three seconds.
 static void test_millions_of_strokes_give_all_of_their_light(void) {
   const int strokes = 3000000;
   phosphor_Glow fast = phosphor_default_settings().fast, slow = phosphor_default_settings().slow;
-  CHECK(fabs(light_of_strokes(strokes, fast) / (strokes * light_of_strokes(1, fast)) - 1) < 1e-5);
-  CHECK(fabs(light_of_strokes(strokes, slow) / (strokes * light_of_strokes(1, slow)) - 1) < 5e-4);
+  CHECK(fabs(light_of_strokes(strokes, fast) / (strokes * light_of_strokes(1, fast)) - 1) < 1e-6);
+  CHECK(fabs(light_of_strokes(strokes, slow) / (strokes * light_of_strokes(1, slow)) - 1) < 1e-6);
 }
 
 static void test_a_line_flashes_blue_and_trails_green(void) {
