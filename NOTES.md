@@ -4,7 +4,7 @@
 - **When has drawing fallen behind?** SPEC.md doesn't say. Here it's when a command is still unfinished more than one refresh period after it was due. That suits a player that stamps a whole picture with one time, and one that stamps each command.
 - **Which order is "in order", if the times disagree with the order of submission?** Here a batch is refused if its times go backward, so the two always agree.
 - **Who holds back a program that outruns the beam for good?** No line may be dropped, so the queue has no limit. Here it's the player, which is told when the beam will be free.
-- **How exact does the light have to be?** SPEC.md doesn't say. Here a line is drawn in short hops and light is kept in 32-bit floats, for speed. README.md says where each of those shows. A tube that glows for days would need wider floats.
+- **How exact does the light have to be?** SPEC.md doesn't say. Here a line is drawn in short hops, for speed. README.md says where that shows.
 
 ## Rules that must always hold
 1. My commands are drawn in the order that I gave them, each exactly once, even when one spans several frames.

@@ -57,13 +57,13 @@ The header, dist/c/phosphor.h, describes every setting, field and refusal.
 
 ## Speed
 
-These are for one server core, with a beam that's lit all the time, and include `read_pixels`. They come from hosts/c/load.c. A display takes 16 bytes for each pixel.
+These are for one server core, with a beam that's lit all the time, and include `read_pixels`. They come from hosts/c/load.c. A display takes 32 bytes for each pixel.
 
 | Image | Beam, in grid units a second | One frame of 1/60 s takes |
 |-|-|-|
-| 1024 × 1024 | 1 million (the default) | 6 ms |
-| 1024 × 1024 | 5 million | 21 ms |
-| 2160 × 2160 | 1 million | 23 ms |
+| 1024 × 1024 | 1 million (the default) | 8 ms |
+| 1024 × 1024 | 5 million | 26 ms |
+| 2160 × 2160 | 1 million | 28 ms |
 
 So for a 4K window at 60 frames a second, ask for a smaller image and scale it up.
 
@@ -80,7 +80,7 @@ A line is drawn in hops of up to a quarter of the spot's width. Call a time *bri
 | A line that began more than a brief time ago, in a glow whose decay isn't brief | 3% |
 | Any other line, such as one that began just as the frame ended. Its light may be half a hop out of place | 40% |
 
-Light is kept in 32-bit floats, and so is rounded. From 24 to 1,000 frames a second, with the default decays or one of a minute, a pixel's light over a second is the same to 0.01%. A line that's drawn 5,000 times within its glow's decay time loses about 0.03%. Rounding grows beyond that, and a glow doesn't fade at all in a frame that's under 3e-8 of its decay time, which is 6 ns by default.
+Your frame rate doesn't change how much light you see, and nor does cutting a dot into many short ones. Both are tested to a millionth, with decays of any length (tests/rounding.tests).
 
 ## What's proved
 

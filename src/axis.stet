@@ -19,11 +19,11 @@ pub type Axis {
   // How many pixels the spot reaches on each side.
   reach: Size,
   // For each phase, `2 * reach` weights that add up to 1.
-  weights: List<F32>,
+  weights: List<F64>,
 }
 
 // The pixels of the image that a spot lights, from `first` on, and the share that each gets.
-pub data Footprint { first: Size, weights: [F32] }
+pub data Footprint { first: Size, weights: [F64] }
 
 // `spot_deviation` is in grid units.
 pub fn Axis.new(units: Int, pixels: Size, spot_deviation: F64) -> Axis {
@@ -33,12 +33,12 @@ pub fn Axis.new(units: Int, pixels: Size, spot_deviation: F64) -> Axis {
 
   // The curve is lowered to meet 0 at the cutoff, or a very bright dot would show a square edge.
   rim = bell(cutoff)
-  var weights = List<F32>()
+  var weights = List<F64>()
   for phase in 0..phases {
     center = F64(reach - 1) + F64(phase) / F64(phases)
     row = List.filled_by(2 * reach, i => max(bell((F64(i) - center) / deviation) - rim, 0.0))
     total = row.sum()
-    for weight in row { weights.push(F32(weight / total)) }
+    for weight in row { weights.push(weight / total) }
   }
 
   Axis { pixels, pixels_per_unit, deviation, reach, weights }

@@ -15,8 +15,18 @@ pub fn fading(decay: Decay, time: F64) -> Fading {
 
 // For a charge that arrives evenly over `duration`, which ends `time_left` before the frame does.
 pub fn fading_of_pulse(decay: Decay, duration: F64, time_left: F64) -> Fading {
-  decays = duration / F64(decay)
-  kept_at_its_end = if decays > 0.0 { -(-decays).expm1() / decays } else { 1.0 }
-  kept = kept_at_its_end * (-time_left / F64(decay)).exp()
+  (during, after) = (fading_on_arrival(duration / F64(decay)), fading(decay, time_left))
+  Fading { shown: during.shown + during.kept * after.shown, kept: during.kept * after.kept }
+}
+
+// For a charge that has just finished arriving, evenly over this many decay times.
+fn fading_on_arrival(decays: F64) -> Fading {
+  // So small a share would be lost in `1.0 - kept`, and the start of its series gives it instead.
+  if decays < 1e-5 {
+    shown = decays / 2.0 - decays * decays / 6.0
+    return Fading { shown, kept: 1.0 - shown }
+  }
+
+  kept = -(-decays).expm1() / decays
   Fading { shown: 1.0 - kept, kept }
 }

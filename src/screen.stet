@@ -10,8 +10,9 @@ import ./travel { Nanoseconds, Point, nanoseconds_per_second }
 
 // For each glow, a pixel has the average light that it showed in the latest frame, and the charge
 // that it kept for later ones. A charge is light times nanoseconds. It's an array so that one
-// vector instruction can add to all four.
-type Cell = [F32; 4]
+// vector instruction can add to all four. An F32 would be too coarse, since a charge may be the sum
+// of millions of pulses, and may lose only a millionth of itself in a frame.
+type Cell = [F64; 4]
 const fast_light = 0
 const slow_light = 1
 const fast_charge = 2
@@ -19,9 +20,9 @@ const slow_charge = 3
 
 // A smaller charge is dropped. It couldn't be seen even if it all came out in one nanosecond, and
 // would otherwise fade into the subnormal floats, which many processors are slow at.
-const least_charge: F32 = 1e-12
+const least_charge = 1e-12
 
-// This leaves an F32 plenty of room for rounding.
+// A pixel's light is no more than its charge, so this keeps it within the F32 that a player reads.
 const most_charge = 1e36
 
 // A Gaussian's width at half of its peak, in standard deviations.
@@ -80,7 +81,7 @@ pub fn Screen.new(settings: Settings) -> Screen fails BadSetting {
     fail :too_bright
   }
 
-  cells = List.filled(across.pixels * up.pixels, [F32(0); 4])
+  cells = List.filled(across.pixels * up.pixels, [0.0; 4])
   dwell = F64(min(settings.refresh_period, longest_refresh)) / spots_per_refresh
   Screen { across, up, fast: settings.fast, slow: settings.slow, power, dwell, cells }
 }
@@ -89,7 +90,7 @@ pub fn Screen.new(settings: Settings) -> Screen fails BadSetting {
 pub simd fn Screen.fade(edit self, frame: Frame) {
   time = F64(frame.end - frame.start)
   (fast, slow) = (fading(@fast.decay, time), fading(@slow.decay, time))
-  shares = [F32(fast.shown / time), F32(slow.shown / time), F32(fast.kept), F32(slow.kept)]
+  shares = [fast.shown / time, slow.shown / time, fast.kept, slow.kept]
 
   for edit cell in @cells {
     charges = [cell[fast_charge], cell[slow_charge], cell[fast_charge], cell[slow_charge]]
@@ -199,12 +200,7 @@ fn Screen.pulse(self, power: F64, duration: F64, time_left: F64, frame: Frame) -
   light = charge / F64(frame.end - frame.start)
   fast = fading_of_pulse(@fast.decay, duration, time_left)
   slow = fading_of_pulse(@slow.decay, duration, time_left)
-  [
-    F32(light * fast.shown),
-    F32(light * slow.shown),
-    F32(charge * fast.kept),
-    F32(charge * slow.kept),
-  ]
+  [light * fast.shown, light * slow.shown, charge * fast.kept, charge * slow.kept]
 }
 
 // Shares a pulse among the pixels under the spot.
@@ -227,7 +223,7 @@ pub inline fn Screen.light(self, pixel: Int) -> Light {
   claim identical(result.green, @mix(pixel, @fast.green, @slow.green))
   claim identical(result.blue, @mix(pixel, @fast.blue, @slow.blue))
 
-  (fast, slow) = (@cells[pixel][fast_light], @cells[pixel][slow_light])
+  (fast, slow) = (F32(@cells[pixel][fast_light]), F32(@cells[pixel][slow_light]))
   Light {
     red: fast * @fast.red + slow * @slow.red,
     green: fast * @fast.green + slow * @slow.green,
@@ -239,5 +235,5 @@ pub inline fn Screen.light(self, pixel: Int) -> Light {
 spec fn Screen.mix(self, pixel: Int, in_fast: F32, in_slow: F32) -> F32 {
   require 0 <= pixel < @cells.size
 
-  @cells[pixel][fast_light] * in_fast + @cells[pixel][slow_light] * in_slow
+  F32(@cells[pixel][fast_light]) * in_fast + F32(@cells[pixel][slow_light]) * in_slow
 }

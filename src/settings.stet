@@ -1,7 +1,7 @@
 // What a player says about the display that it wants.
 
 // The most pixels along one side of the image, which is as much as a GPU's texture usually holds.
-// An image of this size both ways takes 4 GiB.
+// An image of this size both ways takes 8 GiB.
 export const max_image_side = 16_384
 
 // One of the two kinds of light that the phosphor gives off.

@@ -27,7 +27,7 @@ fn dots(count: Size, duration: Int) -> List<Command> {
 fn average_light(edit display: Display, start: Int, end: Int, frames: Int = 1) -> F64 {
   var sum = 0.0, now = start
   for frame in 1..=frames {
-    until = start + (end - start) * frame / frames
+    until = start + Int(i128(end - start) * frame / frames)
     _ = display.advance(until)
     light = whole_image(display, one_pixel)[0]
     sum += (F64(light.red) + F64(light.green)) * F64(until - now)

@@ -1,5 +1,5 @@
 // Keeps the beam busy with a long backlog, checks that every line gets drawn, and prints the time
-// that a frame takes. With the argument "largest", it tries the largest image, which needs 5 GiB.
+// that a frame takes. With the argument "largest", it tries the largest image, which needs 9 GiB.
 #include <stdio.h>
 #include <stdlib.h>
 #include <string.h>
