@@ -92,7 +92,7 @@ Your frame rate doesn't change how much light you see, and nor does cutting a do
 - A frame is reported as behind exactly when the rule above says so. Its lag, and its counts of finished and pending commands, are exact.
 - `free_at` is when the last command in the queue will end, or the end of the last frame if that's later. So it's never in the past.
 - `read_light` and `read_pixels` refuse a buffer just if the image doesn't fit it, or its rows would overlap. They write every pixel in its place, and nothing else. Each color of a pixel's light is the sum of both glows' shares. Turning it into sRGB is only tested.
-- A display has the speeds and the refresh period that you gave it, and no call changes any of its settings.
+- A display has the image size, the speeds and the refresh period that you gave it, and no call changes any of its settings.
 
 These are about calls that return, and don't rule out the failures at run time that are described below.
 
@@ -100,6 +100,7 @@ These are about calls that return, and don't rule out the failures at run time t
 
 - The light itself: its place, brightness, fading and flicker, and how the settings give the spot, the beam's power and the glows' colors. Besides the figures above, drawings of several commands, which may leave the screen, are compared with a simulation of each nanosecond. That's on one small display, in frames that end after the drawing does. On that display, any short frames have to average out to one long one.
 - That every stroke's light adds up: for each of 3,000 dashes, from on time to years late, and for 3 million strokes together.
+- That every pixel of a 1920 × 1200 image is lit and fades.
 - That a narrow spot keeps its total light.
 - Which settings are accepted, and which are refused.
 - The C interface and the demo (test/hosts.sh), and that the released header lists its claims as proved (test/header.sh).

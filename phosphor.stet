@@ -56,6 +56,11 @@ export fn Display.new(settings: Settings) -> Display fails BadSetting {
       and result.beam.speeds.move == settings.move_speed
   }
 
+  claim if succeeds {
+    result.screen.across.pixels == settings.image_width
+      and result.screen.up.pixels == settings.image_height
+  }
+
   if settings.fault() is some(fault) { fail fault }
   speeds = Speeds { draw: settings.draw_speed, move: settings.move_speed }
   Display { beam: Beam.new(speeds, settings.refresh_period), screen: Screen.new(settings) }

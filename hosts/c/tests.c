@@ -77,6 +77,38 @@ static void test_millions_of_strokes_give_all_of_their_light(void) {
   CHECK(fabs(light_of_strokes(strokes, slow) / (strokes * light_of_strokes(1, slow)) - 1) < 1e-6);
 }
 
+// A line along every row, and past every edge, gives each pixel the light across one whole line.
+static void test_every_pixel_of_a_large_image_is_lit_and_fades(void) {
+  enum { COLUMNS = 1920, ROWS = 1200, PIXELS = COLUMNS * ROWS };
+  phosphor_Settings settings = phosphor_default_settings();
+  settings.image_width = settings.grid_width = COLUMNS;
+  settings.image_height = settings.grid_height = ROWS;
+  settings.refresh_period = 4000 * MILLISECOND;
+  settings.fast = (phosphor_Glow){.decay = MILLISECOND, .red = 1};
+  settings.slow = (phosphor_Glow){.decay = settings.refresh_period, .green = 1};
+  phosphor_DisplayOrBadSetting made = phosphor_Display_new(&settings);
+  CHECK(made.kind == phosphor_DisplayOrBadSetting_ok);
+
+  for (int y = -5; y < ROWS + 5; y++) {
+    submit(&made.ok, phosphor_Action_move, -5, y);
+    submit(&made.ok, phosphor_Action_line, COLUMNS + 5, y);
+  }
+
+  static phosphor_Light frames[3][PIXELS];
+  for (int frame = 0; frame < 3; frame++) {
+    advance(&made.ok, (frame + 1) * settings.refresh_period);
+    phosphor_MutableLightSlice image = {frames[frame], PIXELS};
+    CHECK(phosphor_Display_read_light(&made.ok, image).kind == phosphor_NothingOrBadBuffer_ok);
+  }
+
+  const double bell_area = 1.064467, level = settings.brightness * settings.spot_width * bell_area;
+  for (int i = 0; i < PIXELS; i++) {
+    CHECK(fabs(frames[0][i].red / level - 1) < 0.005 && frames[1][i].red == 0);
+    CHECK(fabs(frames[2][i].green / frames[1][i].green - exp(-1)) < 1e-6);
+  }
+  phosphor_drop_Display(&made.ok);
+}
+
 static void test_a_line_flashes_blue_and_trails_green(void) {
   phosphor_Display display = new_display();
   submit(&display, phosphor_Action_move, 10, 40);
@@ -144,6 +176,7 @@ static void test_mistakes_are_refused_and_change_nothing(void) {
 int main(void) {
   test_a_long_picture_falls_behind_and_is_finished();
   test_millions_of_strokes_give_all_of_their_light();
+  test_every_pixel_of_a_large_image_is_lit_and_fades();
   test_a_line_flashes_blue_and_trails_green();
   test_pixels_fill_their_rows_and_nothing_else();
   test_mistakes_are_refused_and_change_nothing();
