@@ -1,7 +1,7 @@
 # Notes
 
 ## Open questions
-- **When has drawing fallen behind?** SPEC.md doesn't say. Here it's when a command is still unfinished more than one refresh period after it was due. That suits a player that stamps a whole picture with one time, and one that stamps each command.
+- **When has drawing fallen behind?** SPEC.md doesn't say. Here it's when a command is still unfinished more than one refresh period after it was due. So a command whose own `duration` is longer than that counts as behind, and a player that stamps each short command with `free_at` is never behind. REVIEWS.md has the alternatives.
 - **Which order is "in order", if the times disagree with the order of submission?** Here a batch is refused if its times go backward, so the two always agree.
 - **Who holds back a program that outruns the beam for good?** No line may be dropped, so the queue has no limit. Here it's the player, which is told when the beam will be free.
 - **How exact does the light have to be?** SPEC.md doesn't say. Here a line is drawn in short hops, for speed. README.md says where that shows.
@@ -17,7 +17,7 @@
 ## Other rules
 - The grid's origin is at the bottom left, where the beam starts. Images run from the top left.
 - The beam may leave the screen. That takes its full time, and the light that falls outside isn't seen.
-- The beam has no inertia: it travels in straight lines at a steady speed, and each trip is rounded up to a whole nanosecond.
+- The beam has no inertia: it travels in straight lines at a steady speed, and each trip is rounded up to a whole nanosecond. A line shines for all of that time, so one that takes under 100 ns can be over 1% brighter than `brightness` says, and one that needs far less than 1 ns is many times brighter.
 - A slow beam isn't seen to hop: it moves on at least 100 times in a refresh and 6,000 times a second, or else in steps of under a hundredth of its width.
 - A command that's submitted after its time has passed is drawn in full as soon as possible, and its lag counts from when it was due.
 - A dot with no duration, or a line with no length and no duration, takes no time to shine and so gives no light.

@@ -52,7 +52,7 @@ The header, dist/c/phosphor.h, describes every setting, field and refusal.
 
 - **Commands.** A `move` goes to its target in the dark, and a `line` draws its way there. Either can be slowed by a `duration`, which makes a line brighter. A `dot` goes there in the dark and then shines for its `duration`. Submit a frame's commands before you advance over it, in the order of their times.
 - **Images.** `read_pixels` gives sRGB as 0xAARRGGBB, ready for a window. `read_light` gives linear floats with no upper limit, for your own bloom or HDR.
-- **Falling behind.** A frame is behind if, during it, a command was still unfinished more than one refresh period after it was due. Nothing is dropped, so the queue grows for as long as you outrun the beam. To avoid that, hold your emulated machine until `free_at`, as the demo does.
+- **Falling behind.** A frame is behind if, during it, a command was still unfinished more than one refresh period after it was due. Nothing is dropped, so the queue grows for as long as you outrun the beam. To avoid that, hold your emulated machine until `free_at`, as the demo does. Give all of a picture's commands the same `due`, or you may not be told that it took longer than a refresh.
 - **Threads.** Use a display from one thread at a time. Displays share nothing.
 
 ## Speed
@@ -85,9 +85,9 @@ Your frame rate doesn't change how much light you see, and nor does cutting a do
 ## What's proved
 
 - Each accepted command joins the queue once, in order. A batch is refused just if it has a negative time, goes backward or would outlast the clock. The refusal names the first such command and its fault, and changes nothing.
-- The beam does one command at a time. Each starts where the last ended, as soon as it's due and the beam is free, and takes just as long as the speed limit and its duration call for, however long the queue is.
+- The beam does one command at a time. Each starts where the last ended, as soon as it's submitted and due and the beam is free. It takes just as long as the speed limit and its duration call for, rounded up to a nanosecond.
 - A frame takes from the queue, in order, exactly the part of each command's time that falls inside it. A command that's cut short carries on from the same nanosecond, and leaves the queue only when it's finished.
-- A frame fades the screen once, and then draws each of those parts that's lit, once and in order, with its own ends, times and intensity. Nothing else changes the screen, however busy the picture is or however far behind. This stops at the calls of `Screen.fade` and `Screen.draw`: the light that they work out is only tested.
+- A frame fades the screen once, and then hands each lit part to the code that draws it, once and in order. Nothing else changes the screen, however busy or late the picture is. That fading and drawing give the right light, or any at all, is only tested.
 - A move, a command of intensity 0 or the way to a dot leaves the screen as it was.
 - A frame is reported as behind exactly when the rule above says so. Its lag, and its counts of finished and pending commands, are exact.
 - `free_at` is when the last command in the queue will end, or the end of the last frame if that's later. So it's never in the past.
@@ -107,4 +107,4 @@ These are about calls that return, and don't rule out the failures at run time t
 
 ## What's checked at run time
 
-Some indexes and sums are checked at run time, and tests with extreme settings and commands trip none of them. A failed check, a lack of memory or an `action` that isn't one of the three ends the process, unless the call is inside `phosphor_TRY` (see phosphor_rt.h).
+Some indexes and sums are checked at run time, and tests with extreme settings and commands trip none of them. A failed check, a lack of memory or an `action` that isn't one of the three ends the process, unless the call is inside `phosphor_TRY` (see phosphor_rt.h). Even then, the display and its queue are lost.
