@@ -1,11 +1,5 @@
 # Notes
 
-## Open questions
-- **When has drawing fallen behind?** SPEC.md doesn't say. Here it's when a command is still unfinished more than one refresh period after it was due. So a command whose own `duration` is longer than that counts as behind, and a player that stamps each short command with `free_at` is never behind. REVIEWS.md has the alternatives.
-- **Which order is "in order", if the times disagree with the order of submission?** Here a batch is refused if its times go backward, so the two always agree.
-- **Who holds back a program that outruns the beam for good?** No line may be dropped, so the queue has no limit. Here it's the player, which is told when the beam will be free.
-- **How exact does the light have to be?** SPEC.md doesn't say. Here a line is drawn in short hops, for speed. README.md says where that shows.
-
 ## Rules that must always hold
 1. My commands are drawn in the order that I gave them, each exactly once, even when one spans several frames.
 2. A beam that's switched off leaves no light.
@@ -18,7 +12,12 @@
 - The grid's origin is at the bottom left, where the beam starts. Images run from the top left.
 - The beam may leave the screen. That takes its full time, and the light that falls outside isn't seen.
 - The beam has no inertia: it travels in straight lines at a steady speed, and each trip is rounded up to a whole nanosecond. A line shines for all of that time, so one that takes under 100 ns can be over 1% brighter than `brightness` says, and one that needs far less than 1 ns is many times brighter.
+- A line is drawn in short hops, for speed. That's exact enough, so long as it's within README.md's table.
 - A slow beam isn't seen to hop: it moves on at least 100 times in a refresh and 6,000 times a second, or else in steps of under a hundredth of its width.
+- A batch whose times go backward is refused, so the order of the times is always the order of submission.
+- The queue has no limit. The player holds back its own machine, by `free_at` or `pending`.
+- There's no way to clear the queue. To reset or rewind its machine, a player makes a new display.
+- A command's own `duration` counts toward its being late, since it keeps the beam from refreshing the picture. A player that wants to hear of a long picture gives all its commands one `due`.
 - A command that's submitted after its time has passed is drawn in full as soon as possible, and its lag counts from when it was due.
 - A dot with no duration, or a line with no length and no duration, takes no time to shine and so gives no light.
 - Light adds up without limit, and each glow fades exponentially. Only `read_pixels` eases bright light toward white.

@@ -18,7 +18,7 @@ All three came from rounding, and are in tests/rounding.tests. The fix doubles a
 3. **The longest glows missed a dot's first light.** With the largest decay, a frame that a 500 ns dot fills should show half of the next frame's light, and showed none.
 
 ### For the owner to decide
-SPEC.md is silent on these, so the code is as it was.
+SPEC.md is silent on these, so the review left the code as it was. The owner has since settled all five, and NOTES.md has the rules.
 1. **What should "behind" mean?** Today it's a command that's unfinished a refresh period after it was due.
    - One dot that's asked to shine for 0.2 s starts and ends on time, but is behind for 12 frames. Its deadline could allow for its duration.
    - A player that stamps each short command with `free_at` is never behind, however long its picture takes. That would need a way to mark where a picture ends.
