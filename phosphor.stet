@@ -61,6 +61,10 @@ export fn Display.new(settings: Settings) -> Display fails BadSetting {
       and result.screen.up.pixels == settings.image_height
   }
 
+  claim if succeeds {
+    result.beam.queue.size == 0 and result.beam.finished.size == 0
+  }
+
   if settings.fault() is some(fault) { fail fault }
   speeds = Speeds { draw: settings.draw_speed, move: settings.move_speed }
   Display { beam: Beam.new(speeds, settings.refresh_period), screen: Screen.new(settings) }
@@ -70,6 +74,7 @@ export fn Display.new(settings: Settings) -> Display fails BadSetting {
 export fn Display.submit(edit self, commands: [Command]) fails BadCommand {
   claim @has_settings_of(old self)
   claim identical(@screen, old @screen) and @beam.now == old @beam.now
+  claim @beam.finished == old @beam.finished
 
   // A batch is refused just if it has a fault, and the refusal says where and which.
   claim if succeeds { (old @beam).are_in_turn(commands) }
@@ -117,6 +122,10 @@ export fn Display.advance(edit self, until: Int) -> Report fails BadFrame {
       and every i, stroke in strokes { (i < result.finished) == (stroke.end <= until) }
   }
 
+  claim if succeeds {
+    @beam.finished == old @beam.finished + strokes[..result.finished]
+  }
+
   // The screen fades once, over just this frame.
   claim if succeeds { Screen.fade.calls.size == 1 }
   claim before Screen.fade(screen, span) {
@@ -147,6 +156,32 @@ export fn Display.advance(edit self, until: Int) -> Report fails BadFrame {
     result.is_behind == any stroke in old @beam.queue {
       deadline = stroke.command.due + @beam.refresh_period
       stroke.end > deadline and until > deadline
+    }
+  }
+
+  // An overload isn't reported as caught up between two pictures. If each takes longer than a
+  // refresh, and the second is due within a refresh of the first one's end, every frame is behind
+  // from the first one's deadline to the second one's end.
+  spec period = old @beam.refresh_period
+  spec given = old @beam.finished + strokes
+  claim if succeeds {
+    every first in given {
+      every second in given {
+        is_overload = first.end - first.command.due > period
+          and second.end - second.command.due > period
+          and second.command.due - first.end <= period
+        if is_overload and until > first.command.due + period and old @beam.now < second.end {
+          result.is_behind
+        }
+      }
+    }
+  }
+
+  // There's no false alarm: some command really was late, and recently.
+  claim if succeeds and result.is_behind {
+    any stroke in given {
+      min(stroke.end, until) - stroke.command.due > period
+        and old @beam.now - stroke.end <= 2 * period
     }
   }
 

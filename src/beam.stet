@@ -34,16 +34,20 @@ pub type Beam {
   pub readonly queue: Deque<Stroke>,
   // The stroke that the next one has to follow, whether or not it's finished.
   pub readonly newest: Stroke,
+  // The strokes that have left the queue, oldest first. Only claims use it, so it isn't stored.
+  pub readonly finished: ProofOnly<List<Stroke>>,
 }
   // The beam does one thing at a time, and never jumps.
   claim every i in 1..@queue.size { precedes(@queue[i - 1], @queue[i]) }
   claim every i in 1..@queue.size { @queue[i].from == @queue[i - 1].command.target() }
   claim every stroke in @queue { stroke.end >= @now and stroke.is_paced(@speeds) }
+  claim every stroke in @finished { stroke.end <= @now }
   claim if @queue.size == 0 { @newest.end <= @now } else { @newest == @queue[@queue.size - 1] }
   claim every method {
     @speeds == old @speeds and @refresh_period == old @refresh_period
   }
   claim every method except [submit] { @newest == old @newest }
+  claim every method except [advance] { @finished == old @finished }
 
 pub spec fn precedes(earlier: Stroke, later: Stroke) -> Bool {
   earlier.end <= later.start and earlier.command.due <= later.command.due
@@ -61,7 +65,7 @@ pub spec fn follows(next: Stroke, previous: Stroke, now: Int) -> Bool {
 pub fn Beam.new(speeds: Speeds, refresh_period: Nanoseconds) -> Beam {
   command = Command { due: 0, action: :move, x: 0, y: 0 }
   newest = Stroke { command, from: command.target(), start: 0, arrival: 0, end: 0 }
-  Beam { speeds, refresh_period, now: 0, queue: Deque(), newest }
+  Beam { speeds, refresh_period, now: 0, queue: Deque(), newest, finished: proof_only([]) }
 }
 
 // The earliest that another command could start.
@@ -175,6 +179,7 @@ pub fn Beam.advance(edit self, until: Nanoseconds) -> List<Trace> {
   // A stroke leaves the queue when it's finished, and not before.
   claim @queue.size <= waiting.size and @queue.items() == waiting[waiting.size - @queue.size..]
   claim every i, stroke in waiting { (i < waiting.size - @queue.size) == (stroke.end <= until) }
+  claim @finished == old @finished + waiting[..waiting.size - @queue.size]
 
   var traces = List<Trace>()
   while @queue.first() is some(stroke) and stroke.end <= until {
@@ -186,6 +191,8 @@ pub fn Beam.advance(edit self, until: Nanoseconds) -> List<Trace> {
     traces.push(Trace { stroke, start: max(stroke.start, @now), end: stroke.end })
     @queue.pop_front()
   }
+
+  @finished = proof_only(@finished + waiting[..traces.size])
 
   proof precedes_the_rest(waiting, traces.size)
   if @queue.first() is some(stroke) and stroke.start <= until {

@@ -1,8 +1,10 @@
 // When a player is told that drawing is behind, and when that it has caught up.
 
+import random
 import ../phosphor { Display }
 import ../src/settings { Settings }
 import ../src/stroke { Command }
+import ./helpers { any_size }
 
 const second = 1_000_000_000
 const default_period = 16_666_667
@@ -68,4 +70,80 @@ test "ten seconds of 20 ms pictures fall behind once, and stay behind" {
   }
 
   expect changes == 1
+}
+
+test "an overload never catches up, whatever its pictures, frames and refresh period" (seed: u64) {
+  var rng = random.new(seed)
+  period = any_size(edit rng, 1, Int.max_value() / 1000)
+  var display = new_display(period), now = 0, due = 0
+  for _ in 0..200 {
+    until = now + any_size(edit rng, period / 20 + 1, 2 * period)
+    while due < until {
+      length = period + any_size(edit rng, 1, 2 * period)
+      cut = rng.below(length)
+      display.submit([dot(due, cut), dot(due, length - cut)])
+      due = display.free_at() + min(rng.below(2 * period), period)
+    }
+
+    expect display.advance(until).is_behind == (until > period)
+    now = until
+  }
+}
+
+type Period = Int where it >= 1
+type Halves = Int where 0 <= it <= 5
+type Nudge = Int where -1 <= it <= 1
+
+// A time that's within a nanosecond of some half periods, so that ties are common.
+data Span { halves: Halves, nudge: Nudge }
+
+// It stops at the end of the clock.
+fn Span.after(self, start: Int, period: Period) -> Int {
+  Int(min(start + max(i128(period) * @halves / 2 + @nudge, 0), Int.max_value()))
+}
+
+// A command is due some time after the last one was, which may be long past.
+type Call = submit(Span, Span) | advance(Span)
+
+data Job { due: Int, end: Int }
+
+test "a frame is behind just when a list of every command says so" (
+  period: Period,
+  calls: List<Call>,
+) {
+  var display = new_display(period), jobs = List<Job>(), now = 0
+  for call in calls {
+    match call {
+      :submit(wait, length) => {
+        last = jobs.last() else Job { due: 0, end: 0 }
+        due = wait.after(last.due, period)
+        start = max(due, max(last.end, now))
+        end = length.after(start, period)
+        display.submit([dot(due, end - start)])
+        jobs.push(Job { due, end })
+      }
+      :advance(length) => {
+        until = length.after(now, period)
+        if until == now { continue }
+
+        late = jobs.filter(job => min(job.end, until) - job.due > period)
+        expect display.advance(until).is_behind
+          == late.any(job => job.end >= now or now - job.end < 2 * i128(period))
+        now = until
+      }
+    }
+  }
+}
+
+test "the shortest and the longest refresh periods are held for two periods too" {
+  last = Int.max_value()
+  period = each(1, last / 3 - 1, last / 3 + 1, last / 2, last / 2 + 1, last - 3)
+  var display = new_display(period)
+  display.submit([dot(0, period + 1)])
+
+  // A frame that begins here is the last one that's behind, or else the last of the clock.
+  begins = Int(min(3 * i128(period), last - 1))
+  expect reports(edit display, [period, begins, begins + 1])
+    == [(false, period), (true, period + 1), (true, 0)]
+  if begins + 1 < last { expect not display.advance(last).is_behind }
 }
