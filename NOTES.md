@@ -5,8 +5,9 @@
 2. A beam that's switched off leaves no light.
 3. A picture that's too complex for one refresh takes longer and flickers, and loses none of its lines.
 4. The beam never jumps, never beats its speed limit and never starts a command before it's due.
-5. I'm told when drawing has fallen behind, and only then.
+5. I'm told when drawing has fallen behind, and only then: never unless a command was late in that frame, or less than two refresh periods before it began. A command is late once it has been unfinished for more than one refresh period after it was due.
 6. My frame rate doesn't change how much light I see: each image is the average over its frame.
+7. While each of my pictures has one `due`, takes longer than a refresh, and is due no more than a refresh after the last one ended, I'm never told that drawing has caught up.
 
 ## Other rules
 - The grid's origin is at the bottom left, where the beam starts. Images run from the top left.
@@ -18,7 +19,7 @@
 - The queue has no limit. The player holds back its own machine, by `free_at` or `pending`.
 - There's no way to clear the queue. To reset or rewind its machine, a player makes a new display.
 - A command's own `duration` counts toward its being late, since it keeps the beam from refreshing the picture. A player that wants to hear of a long picture gives all its commands one `due`.
-- A command that's submitted after its time has passed is drawn in full as soon as possible, and its lag counts from when it was due.
+- A command that's submitted after its time has passed is drawn in full as soon as possible, and its lag counts from when it was due. It can't put a frame behind until it has been submitted, so rule 7 needs each picture to be submitted before the frame in which it becomes late.
 - A dot with no duration, or a line with no length and no duration, takes no time to shine and so gives no light.
 - Light adds up without limit, and each glow fades exponentially. Only `read_pixels` eases bright light toward white.
 - `brightness` is that of a line that's drawn at full speed once in each refresh. So changing the drawing speed, the refresh period or the spot's width changes the beam's power, and with it the brightness of dots.

@@ -13,7 +13,7 @@ Your player keeps the emulation and the window, and submits timed commands. The 
 The demo flies two ships around a sun, overloads the beam for a second, and saves twelve PPM images. It prints:
 
     frame 122: falling behind
-    frame 183: caught up
+    frame 185: caught up
 
 ## Call it
 
@@ -52,7 +52,8 @@ The header, dist/c/phosphor.h, describes every setting, field and refusal.
 
 - **Commands.** A `move` goes to its target in the dark, and a `line` draws its way there. Either can be slowed by a `duration`, which makes a line brighter. A `dot` goes there in the dark and then shines for its `duration`. Submit a frame's commands before you advance over it, in the order of their times.
 - **Images.** `read_pixels` gives sRGB as 0xAARRGGBB, ready for a window. `read_light` gives linear floats with no upper limit, for your own bloom or HDR.
-- **Falling behind.** A frame is behind if, during it, a command was still unfinished more than one refresh period after it was due. Nothing is dropped, so the queue grows for as long as you outrun the beam. To avoid that, hold your emulated machine until `free_at`, as the demo does. Give all of a picture's commands the same `due`, or you may not be told that it took longer than a refresh.
+- **Falling behind.** A command is *late* once it has been unfinished for more than one refresh period after it was due. A frame is behind if a command was late during it, or if it begins less than two refresh periods after a late command ended. That keeps `is_behind` on through a steady overload, and means that a frame can be behind with a `lag` of 0. Give all of a picture's commands the same `due`, or you may not be told that it took longer than a refresh.
+- **Pacing.** Nothing is dropped, so the queue grows for as long as you outrun the beam. To avoid that, hold your emulated machine until `free_at`, as the demo does.
 - **Threads.** Use a display from one thread at a time. Displays share nothing.
 
 ## Speed
@@ -89,7 +90,8 @@ Your frame rate doesn't change how much light you see, and nor does cutting a do
 - A frame takes from the queue, in order, exactly the part of each command's time that falls inside it. A command that's cut short carries on from the same nanosecond, and leaves the queue only when it's finished.
 - A frame fades the screen once, and then hands each lit part to the code that draws it, once and in order. Nothing else changes the screen, however busy or late the picture is. That fading and drawing give the right light, or any at all, is only tested.
 - A move, a command of intensity 0 or the way to a dot leaves the screen as it was.
-- A frame is reported as behind exactly when the rule above says so. Its lag, and its counts of finished and pending commands, are exact.
+- A frame is reported as behind exactly when the rule above says so, for any refresh period. So it's never behind unless a command was late in it, or less than two refresh periods before it began. Its lag, and its counts of finished and pending commands, are exact.
+- An overload isn't reported as caught up. If two pictures that you've submitted each have one `due` and take longer than a refresh, and the second is due within a refresh of the first one's end, every frame is behind from when the first is late until the second ends.
 - `free_at` is when the last command in the queue will end, or the end of the last frame if that's later. So it's never in the past.
 - `read_light` and `read_pixels` refuse a buffer just if the image doesn't fit it, or its rows would overlap. They write every pixel in its place, and nothing else. Each color of a pixel's light is the sum of both glows' shares. Turning it into sRGB is only tested.
 - A display has the image size, the speeds and the refresh period that you gave it, and no call changes any of its settings.

@@ -31,7 +31,9 @@ pub data Report {
   pending: Int,
   // The longest that any of those commands had been due and unfinished, in nanoseconds.
   lag: Int,
-  // Whether the lag is longer than the refresh period.
+  // Whether a command was late during this frame, or a late one ended less than two refresh periods
+  // before the frame began. So a frame can be behind with a lag of 0. A command is late once it has
+  // been unfinished for more than one refresh period after it was due.
   is_behind: Bool,
 }
 
@@ -151,18 +153,20 @@ export fn Display.advance(edit self, until: Int) -> Report fails BadFrame {
 
   claim if succeeds { (old @beam).has_lag(result.lag, until) }
 
-  // It's behind just if some command missed its deadline, and that deadline has passed.
+  // It's behind just if a command is late in this frame, or a late one ended shortly before it.
+  spec period = old @beam.refresh_period
   claim if succeeds {
-    result.is_behind == any stroke in old @beam.queue {
-      deadline = stroke.command.due + @beam.refresh_period
-      stroke.end > deadline and until > deadline
+    is_late = any stroke in strokes { stroke.is_late_by(until, period) }
+    was_late = any stroke in old @beam.finished {
+      stroke.is_late_by(stroke.end, period) and old @beam.now - stroke.end < 2 * period
     }
+
+    result.is_behind == (is_late or was_late)
   }
 
   // An overload isn't reported as caught up between two pictures. If each takes longer than a
   // refresh, and the second is due within a refresh of the first one's end, every frame is behind
   // from the first one's deadline to the second one's end.
-  spec period = old @beam.refresh_period
   spec given = old @beam.finished + strokes
   claim if succeeds {
     every first in given {
@@ -181,7 +185,7 @@ export fn Display.advance(edit self, until: Int) -> Report fails BadFrame {
   claim if succeeds and result.is_behind {
     any stroke in given {
       min(stroke.end, until) - stroke.command.due > period
-        and old @beam.now - stroke.end <= 2 * period
+        and (old @beam.now <= stroke.end or old @beam.now - stroke.end < 2 * period)
     }
   }
 
@@ -189,12 +193,13 @@ export fn Display.advance(edit self, until: Int) -> Report fails BadFrame {
 
   waiting = @beam.queue.size
   lag = @beam.lag_by(until)
+  is_behind = lag > @beam.refresh_period or @beam.was_recently_late()
   frame = Frame { start: @beam.now, end: until }
   @screen.fade(frame)
   for trace in @beam.advance(until) { @screen.expose(trace, frame) }
 
   pending = @beam.queue.size
-  Report { finished: waiting - pending, pending, lag, is_behind: lag > @beam.refresh_period }
+  Report { finished: waiting - pending, pending, lag, is_behind }
 }
 
 // Whether the screen is just as the latest exposure left it, or the fade if there was none.

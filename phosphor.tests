@@ -24,7 +24,7 @@ test "a picture that takes exactly one refresh isn't behind" {
     == Report { finished: 10, pending: 0, lag: 10 * millisecond, is_behind: false }
 }
 
-test "a longer picture is behind from its deadline until the frame that finishes it" {
+test "a longer picture is behind from its deadline until two refreshes after it's finished" {
   var display = new_display(Settings { refresh_period: 25 * millisecond })
   display.submit(sweeps(30, 0))
   expect display.free_at() == 30 * millisecond
@@ -36,7 +36,9 @@ test "a longer picture is behind from its deadline until the frame that finishes
     == Report { finished: 0, pending: 5, lag: deadline + 1, is_behind: true }
   expect display.advance(50 * millisecond)
     == Report { finished: 5, pending: 0, lag: 30 * millisecond, is_behind: true }
-  expect display.advance(60 * millisecond)
+  expect display.advance(80 * millisecond)
+    == Report { finished: 0, pending: 0, lag: 0, is_behind: true }
+  expect display.advance(90 * millisecond)
     == Report { finished: 0, pending: 0, lag: 0, is_behind: false }
 }
 

@@ -26,7 +26,7 @@ pub spec fn Trace.is_part_of(self, stroke: Stroke, frame_start: Int, frame_end: 
 
 pub type Beam {
   pub readonly speeds: Speeds,
-  // The longest that it can lag without being behind.
+  // The longest that a command can lag without being late.
   pub readonly refresh_period: Nanoseconds,
   // The end of the last frame.
   pub readonly now: Nanoseconds,
@@ -36,6 +36,8 @@ pub type Beam {
   pub readonly newest: Stroke,
   // The strokes that have left the queue, oldest first. Only claims use it, so it isn't stored.
   pub readonly finished: ProofOnly<List<Stroke>>,
+  // When the last of those that were late ended.
+  last_late_end: Nanoseconds?,
 }
   // The beam does one thing at a time, and never jumps.
   claim every i in 1..@queue.size { precedes(@queue[i - 1], @queue[i]) }
@@ -43,6 +45,7 @@ pub type Beam {
   claim every stroke in @queue { stroke.end >= @now and stroke.is_paced(@speeds) }
   claim every stroke in @finished { stroke.end <= @now }
   claim if @queue.size == 0 { @newest.end <= @now } else { @newest == @queue[@queue.size - 1] }
+  claim is_last_late_end(@last_late_end, @finished, @refresh_period)
   claim every method {
     @speeds == old @speeds and @refresh_period == old @refresh_period
   }
@@ -51,6 +54,13 @@ pub type Beam {
 
 pub spec fn precedes(earlier: Stroke, later: Stroke) -> Bool {
   earlier.end <= later.start and earlier.command.due <= later.command.due
+}
+
+spec fn is_last_late_end(last: Nanoseconds?, strokes: [Stroke], period: Int) -> Bool {
+  end = last else return every stroke in strokes { not stroke.is_late_by(stroke.end, period) }
+  every stroke in strokes {
+    if stroke.is_late_by(stroke.end, period) { stroke.end <= end }
+  } and any stroke in strokes { stroke.is_late_by(stroke.end, period) and stroke.end == end }
 }
 
 // Whether `next` starts where `previous` ends, and as soon as it can. That's never before `now`,
@@ -65,7 +75,15 @@ pub spec fn follows(next: Stroke, previous: Stroke, now: Int) -> Bool {
 pub fn Beam.new(speeds: Speeds, refresh_period: Nanoseconds) -> Beam {
   command = Command { due: 0, action: :move, x: 0, y: 0 }
   newest = Stroke { command, from: command.target(), start: 0, arrival: 0, end: 0 }
-  Beam { speeds, refresh_period, now: 0, queue: Deque(), newest, finished: proof_only([]) }
+  Beam {
+    speeds,
+    refresh_period,
+    now: 0,
+    queue: Deque(),
+    newest,
+    finished: proof_only([]),
+    last_late_end: none,
+  }
 }
 
 // The earliest that another command could start.
@@ -188,11 +206,18 @@ pub fn Beam.advance(edit self, until: Nanoseconds) -> List<Trace> {
       waiting[i].end <= until and trace.is_part_of(waiting[i], @now, until)
     }
 
+    invariant @finished == old @finished + waiting[..traces.size]
+    invariant is_last_late_end(@last_late_end, @finished, @refresh_period)
+    invariant if @last_late_end is some(end) {
+      every waiter in @queue { end <= waiter.end }
+    }
+
+    proof precedes_the_rest(waiting, traces.size)
     traces.push(Trace { stroke, start: max(stroke.start, @now), end: stroke.end })
+    if stroke.end - stroke.command.due > @refresh_period { @last_late_end = stroke.end }
+    @finished = proof_only(@finished + [stroke])
     @queue.pop_front()
   }
-
-  @finished = proof_only(@finished + waiting[..traces.size])
 
   proof precedes_the_rest(waiting, traces.size)
   if @queue.first() is some(stroke) and stroke.start <= until {
@@ -223,6 +248,17 @@ pub fn Beam.lag_by(self, until: Nanoseconds) -> Nanoseconds {
   }
 
   lag
+}
+
+// Whether a late command ended less than two refresh periods ago. That's long enough for the next
+// picture to wait for a refresh and then be late itself, so a steady overload never seems to let
+// up.
+pub fn Beam.was_recently_late(self) -> Bool {
+  claim result == any stroke in @finished {
+    stroke.is_late_by(stroke.end, @refresh_period) and @now - stroke.end < 2 * @refresh_period
+  }
+
+  @last_late_end is some(end) and @now - end < 2 * i128(@refresh_period)
 }
 
 proof fn precedes_the_rest(strokes: [Stroke], at: Int) {

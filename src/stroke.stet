@@ -59,6 +59,12 @@ pub spec fn Stroke.is_paced(self, speeds: Speeds) -> Bool {
       or not can_travel(@from, @command.target(), limit, @arrival - @start - 1))
 }
 
+// Whether, by `time`, it has been unfinished for more than a refresh period after it was due.
+pub spec fn Stroke.is_late_by(self, time: Int, refresh_period: Int) -> Bool {
+  deadline = @command.due + refresh_period
+  @end > deadline and time > deadline
+}
+
 // Whether there's too little of the clock left for the command, even at the speed limit.
 pub spec fn Command.outlasts_clock(self, from: Point, free_at: Int, speeds: Speeds) -> Bool {
   limit = if @action is :line { speeds.draw } else { speeds.move }

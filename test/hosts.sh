@@ -16,7 +16,7 @@ compile player
 snapshots=$(mktemp -d)
 trap 'rm -r "$snapshots"' EXIT
 dist/player "$snapshots" > "$snapshots/log"
-printf 'frame 122: falling behind\nframe 183: caught up\n' | diff - "$snapshots/log"
+printf 'frame 122: falling behind\nframe 185: caught up\n' | diff - "$snapshots/log"
 test "$(cat "$snapshots"/*.ppm | wc -c)" -eq $((12 * (15 + 768 * 768 * 3)))
 
 compile load

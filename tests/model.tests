@@ -99,12 +99,13 @@ test "reports agree with a simulation of each nanosecond" (drawing: Drawing, fra
     expect report.finished == ends.count(end => (now == 0 or now < end) and end <= until)
     expect report.pending == ends.count(end => end > until)
 
-    var lag = 0
+    var lag = 0, was_late = false
     for i, command in commands {
+      if ends[i] - command.due > 200 and 0 <= now - ends[i] < 400 { was_late = true }
       if ends[i] > now { lag = max(lag, min(ends[i], until) - command.due) }
     }
 
-    expect report.lag == lag and report.is_behind == (lag > 200)
+    expect report.lag == lag and report.is_behind == (lag > 200 or was_late)
     now = until
   }
 }

@@ -42,7 +42,9 @@ static void test_a_long_picture_falls_behind_and_is_finished(void) {
   report = advance(&display, 48 * MILLISECOND);
   CHECK(report.finished == 24 && report.pending == 0 && report.is_behind);
   CHECK(report.lag == 40 * MILLISECOND);
-  CHECK(!advance(&display, 64 * MILLISECOND).is_behind);
+  report = advance(&display, 74 * MILLISECOND);
+  CHECK(report.is_behind && report.lag == 0);
+  CHECK(!advance(&display, 90 * MILLISECOND).is_behind);
   phosphor_drop_Display(&display);
 }
 
