@@ -1,9 +1,10 @@
 // A line takes whole nanoseconds, but has to give the light of its exact time.
 
+import random { Rng }
 import ../phosphor { Display }
 import ../src/settings { Settings }
-import ../src/stroke { Command }
-import ./helpers { whole_image }
+import ../src/stroke { Action, Command }
+import ./helpers { any_size, light_across_line, small, whole_image }
 
 const second = 1_000_000_000
 const square = Settings { image_width: 64, image_height: 64, grid_width: 64, grid_height: 64 }
@@ -50,4 +51,68 @@ test "fast diagonal lines have the light of their length" {
 test "a duration brightens a fast line only if it's longer than the line's exact time" {
   (duration, level) = each((3, 1.0), (4, 1.2), (10, 3.0))
   expect (relative_light(300_000_000, stroke(40, 0, duration)) / level).is_near(1.0, 0.001)
+}
+
+// Half are within a thousand times of a unit in a nanosecond, where rounding matters most.
+fn any_speed(edit rng: Rng) -> Int {
+  if rng.below(2) == 0 { return any_size(edit rng, second / 1000, 1000 * second) }
+  any_size(edit rng, 1, Int.max_value())
+}
+
+// All that the fast glow gives on the small display, as a length of line at full speed. A first
+// frame ends anywhere in the drawing.
+fn light_in_units(edit rng: Rng, draw_speed: Int, commands: [Command]) -> F64 {
+  settings = Settings { ..small, draw_speed }
+  var display = Display.new(settings), total = 0.0, now = 0
+  display.submit(commands)
+  for until in [1 + rng.below(display.free_at()), display.free_at() + 2000] {
+    _ = display.advance(until)
+    total += whole_image(display, settings).sum(light => F64(light.red)) * F64(until - now)
+    now = until
+  }
+
+  total / (light_across_line(settings) * F64(settings.refresh_period))
+}
+
+test "a straight stroke gives the light of its length, however it's cut, at any speed" (seed: u64) {
+  var rng = random.new(seed)
+  (across, up) = (rng.below(7) - 3, rng.below(7) - 3)
+  reach = 7 / max(1, max(across.abs(), up.abs()))
+
+  // It's cut at some of the grid's points along it, and perhaps twice at one.
+  cuts = List.filled_by(rng.below(20), _ => rng.below(2 * reach + 1) - reach).sorted()
+  var commands = List<Command>()
+  for i, way in [-reach] + cuts + [reach] {
+    (x, y) = (i32(16 + way * across), i32(12 + way * up))
+    commands.push(Command { due: 0, action: if i == 0 { :move } else { :line }, x, y })
+  }
+
+  length = F64(2 * reach) * F64(across).hypot(F64(up))
+  speed = any_speed(edit rng)
+  expect light_in_units(edit rng, speed, commands).is_near(length, 1e-6 * length)
+}
+
+test "a line gives the light of its exact time or its duration, and a dot of its duration" (
+  seed: u64,
+) {
+  var rng = random.new(seed)
+  (speed, intensity) = (any_speed(edit rng), u8(1 + rng.below(255)))
+  (across, up) = (rng.below(15) - 7, rng.below(15) - 7)
+  exact = F64(across).hypot(F64(up)) * F64(second) / F64(speed)
+
+  // The duration is near the exact time, on either side of it.
+  whole = exact.to_int() else panic("the line is short")
+  duration = max(whole + rng.below(5) - 2, 0)
+  (x, y) = (i32(16 + across), i32(12 + up))
+  for action in [Action.line, :dot] {
+    time = if action is :dot { F64(duration) } else { max(exact, F64(duration)) }
+    expected = time * F64(speed) / F64(second) * F64(intensity) / 255.0
+    commands = [
+      Command { due: 0, action: :move, x: 16, y: 12 },
+      Command { due: 0, action, x, y, intensity, duration },
+    ]
+
+    // A glow below 1e-12 may be dropped, which shows in a brief dot on the slowest beams.
+    expect light_in_units(edit rng, speed, commands).is_near(expected, 1e-6 * expected + 1e-13)
+  }
 }

@@ -12,7 +12,20 @@ const millisecond = 1_000_000
 const second = 1_000_000_000
 
 // The beam shines from `start` for `duration`. It's a dot if `from` and `to` are the same.
-data Scene { settings: Settings, from: Point, to: Point, start: Int, duration: Int }
+data Scene {
+  settings: Settings,
+  from: Point,
+  to: Point,
+  start: Int,
+  duration: Int,
+  // Whether its command has no duration, so that `duration` is just its exact time, rounded up.
+  is_at_full_speed: Bool = false,
+}
+
+// In nanoseconds.
+fn Scene.time_at_full_speed(self) -> F64 {
+  F64(@to.x - @from.x).hypot(F64(@to.y - @from.y)) * F64(second) / F64(@settings.draw_speed)
+}
 
 // The spot's width across and up, in grid units, once it has been widened.
 fn Scene.spot(self) -> (F64, F64) {
@@ -41,7 +54,8 @@ fn Scene.charging(self, way: F64) -> List<F64> {
   x = F64(@from.x) + way * F64(@to.x - @from.x)
   y = F64(@from.y) + way * F64(@to.y - @from.y)
   units_per_refresh = F64(s.draw_speed) * F64(s.refresh_period) / F64(second)
-  power = s.brightness * s.spot_width * bell_area * units_per_refresh
+  share = if @is_at_full_speed { @time_at_full_speed() / F64(@duration) } else { 1.0 }
+  power = s.brightness * s.spot_width * bell_area * units_per_refresh * share
 
   columns = profile(x, @spot().0, s.grid_width, s.image_width)
   rows = profile(y, @spot().1, s.grid_height, s.image_height).reversed()
@@ -86,7 +100,7 @@ fn Scene.compare(self, frame_ends: [Int]) -> List<Comparison> {
       action: if @from == @to { :dot } else { :line },
       x: @to.x,
       y: @to.y,
-      duration: @duration,
+      duration: if @is_at_full_speed { 0 } else { @duration },
     },
   ])
   expect display.free_at() == @start + @duration
@@ -195,17 +209,32 @@ fn any_frame_ends(edit rng: Rng, scene: Scene) -> List<Int> {
 
 // A line is drawn in hops, which blend unless a glow shows less than a brief time of the drawing.
 // Then its light may be half a hop out of place, which changes a pixel by up to 37% of the peak.
+fn Scene.expect_line_is_close(self, frame_ends: [Int]) {
+  brief = min(F64(millisecond), F64(@duration) / @length_in_spots())
+  for Comparison { end, lit, decay, error } in @compare(frame_ends) {
+    hops_blend = F64(lit) >= brief or (F64(end - @start) >= brief and decay >= brief)
+    expect error <= if hops_blend { 0.03 } else { 0.4 }
+  }
+}
+
 test "a line is within 3% of the integral, unless a frame shows only its briefest part" (
   seed: u64,
 ) {
   var rng = random.new(seed)
   scene = any_line(edit rng)
-  brief = min(F64(millisecond), F64(scene.duration) / scene.length_in_spots())
+  scene.expect_line_is_close(any_frame_ends(edit rng, scene))
+}
 
-  for Comparison { end, lit, decay, error } in scene.compare(any_frame_ends(edit rng, scene)) {
-    hops_blend = F64(lit) >= brief or (F64(end - scene.start) >= brief and decay >= brief)
-    expect error <= if hops_blend { 0.03 } else { 0.4 }
-  }
+test "a line at any full speed is as close, with its light spread over its whole time" (seed: u64) {
+  var rng = random.new(seed)
+  var scene = Scene { ..any_line(edit rng), is_at_full_speed: true }
+  if scene.from == scene.to { return }
+
+  // Half of them take several nanoseconds, so that frames cut them.
+  fastest = if rng.below(2) == 0 { 100 * second } else { Int.max_value() }
+  scene.settings.draw_speed = any_size(edit rng, second / 100, fastest)
+  scene.duration = scene.time_at_full_speed().ceil().to_int() else panic("the grid is small")
+  scene.expect_line_is_close(any_frame_ends(edit rng, scene))
 }
 
 test "a dot is within 1% of the integral in every frame" (seed: u64) {

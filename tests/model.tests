@@ -29,7 +29,7 @@ fn commands_for(drawing: Drawing) -> List<Command> {
 }
 
 // Where the beam is during one nanosecond, and how strong.
-data Tick { x: F64 = 0.0, y: F64 = 0.0, intensity: u8 = 0 }
+data Tick { x: F64 = 0.0, y: F64 = 0.0, intensity: F64 = 0.0 }
 
 // Lists each nanosecond of the drawing, and the time at which each command is finished.
 fn plain_path(commands: [Command]) -> (List<Tick>, List<Int>) {
@@ -40,17 +40,19 @@ fn plain_path(commands: [Command]) -> (List<Tick>, List<Int>) {
     (across, up) = (F64(command.x) - x, F64(command.y) - y)
     time_per_unit = if command.action is :line { 10.0 } else { 2.0 }
     var time = if command.action is :dot { 0 } else { command.duration }
-    while F64(time) < (across * across + up * up).sqrt() * time_per_unit { time += 1 }
+    exact_time = max(F64(time), (across * across + up * up).sqrt() * time_per_unit)
+    while F64(time) < exact_time { time += 1 }
 
     for tick in 0..time {
       way = (F64(tick) + 0.5) / F64(time)
-      intensity = if command.action is :line { command.intensity } else { 0 }
+      strength = if command.action is :line { F64(command.intensity) } else { 0.0 }
+      intensity = strength * exact_time / F64(time)
       ticks.push(Tick { x: x + way * across, y: y + way * up, intensity })
     }
 
     (x, y) = (F64(command.x), F64(command.y))
     if command.action is :dot {
-      ticks.grow_by(command.duration, Tick { x, y, intensity: command.intensity })
+      ticks.grow_by(command.duration, Tick { x, y, intensity: F64(command.intensity) })
     }
 
     ends.push(ticks.size)
@@ -78,7 +80,7 @@ fn plain_light(
   for time in 0..end {
     tick = ticks.get(time) else Tick {}
     distance_squared = (tick.x - x).powi(2) + (tick.y - y).powi(2)
-    added = peak * F64(tick.intensity) / 255.0 * (-distance_squared / (radius * radius)).exp2()
+    added = peak * tick.intensity / 255.0 * (-distance_squared / (radius * radius)).exp2()
     left = (charge * half_tick + added) * half_tick
     if time >= start { shown += charge + added - left }
     charge = left
@@ -120,7 +122,7 @@ test "images agree with a simulation of each nanosecond" (drawing: Drawing) {
   var display = Display.new(small), now = 0
   display.submit(commands)
 
-  lit = ticks.filter(tick => tick.intensity > 0)
+  lit = ticks.filter(tick => tick.intensity > 0.0)
   for until in [ticks.size + 20, ticks.size + 120] {
     photo = photograph(edit display, until)
     for sample in 0..lit.size by 61 {
