@@ -8,11 +8,12 @@
 5. I'm told when drawing has fallen behind, and only then: never unless a command was late in that frame, or less than two refresh periods before it began. A command is late once it has been unfinished for more than one refresh period after it was due.
 6. My frame rate doesn't change how much light I see: each image is the average over its frame.
 7. While each of my pictures has one `due`, takes longer than a refresh, and is due no more than a refresh after the last one ended, I'm never told that drawing has caught up.
+8. A straight stroke at full speed gives the same total light however I cut it into lines, at any drawing speed.
 
 ## Other rules
 - The grid's origin is at the bottom left, where the beam starts. Images run from the top left.
 - The beam may leave the screen. That takes its full time, and the light that falls outside isn't seen.
-- The beam has no inertia: it travels in straight lines at a steady speed, and each trip is rounded up to a whole nanosecond. A line shines for all of that time, so one that takes under 100 ns can be over 1% brighter than `brightness` says, and one that needs far less than 1 ns is many times brighter.
+- The beam has no inertia: it travels in straight lines at a steady speed, and each trip is rounded up to a whole nanosecond. A line's light is spread evenly along it, over all of that time.
 - A line is drawn in short hops, for speed. That's exact enough, so long as it's within README.md's table.
 - A slow beam isn't seen to hop: it moves on at least 100 times in a refresh and 6,000 times a second, or else in steps of under a hundredth of its width.
 - A batch whose times go backward is refused, so the order of the times is always the order of submission.

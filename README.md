@@ -50,7 +50,7 @@ int main(void) {
 
 The header, dist/c/phosphor.h, describes every setting, field and refusal.
 
-- **Commands.** A `move` goes to its target in the dark, and a `line` draws its way there. Either can be slowed by a `duration`, which makes a line brighter. A `dot` goes there in the dark and then shines for its `duration`. Submit a frame's commands before you advance over it, in the order of their times.
+- **Commands.** A `move` goes to its target in the dark, and a `line` draws its way there. Either can be slowed by a `duration`, which makes a line brighter: it gives the light of its length over `draw_speed`, or of its `duration` if that's longer, however fast the beam is. A `dot` goes there in the dark and then shines for its `duration`. Submit a frame's commands before you advance over it, in the order of their times.
 - **Images.** `read_pixels` gives sRGB as 0xAARRGGBB, ready for a window. `read_light` gives linear floats with no upper limit, for your own bloom or HDR.
 - **Falling behind.** A command is *late* once it has been unfinished for more than one refresh period after it was due. A frame is behind if a command was late during it, or if it begins less than two refresh periods after a late command ended. That keeps `is_behind` on through a steady overload, and means that a frame can be behind with a `lag` of 0. Give all of a picture's commands the same `due`, or you may not be told that it took longer than a refresh.
 - **Pacing.** Nothing is dropped, so the queue grows for as long as you outrun the beam. To avoid that, hold your emulated machine until `free_at`, as the demo does.
@@ -101,6 +101,7 @@ These are about calls that return, and don't rule out the failures at run time t
 ## What's only tested
 
 - The light itself: its place, brightness, fading and flicker, and how the settings give the spot, the beam's power and the glows' colors. Besides the figures above, drawings of several commands, which may leave the screen, are compared with a simulation of each nanosecond. That's on one small display, in frames that end after the drawing does. On that display, any short frames have to average out to one long one.
+- That a line gives the light of its exact time, and a straight stroke the same light however it's cut into lines. Both are tested to a millionth, at drawing speeds from 1 to `INT64_MAX` (tests/fast_lines.tests).
 - That every stroke's light adds up: for each of 3,000 dashes, from on time to years late, and for 3 million strokes together.
 - That every pixel of a 1920 × 1200 image is lit and fades.
 - That a narrow spot keeps its total light.

@@ -5,8 +5,8 @@ import ./axis { Axis }
 import ./beam { Trace }
 import ./glow { fading, fading_of_pulse }
 import ./settings { BadSetting, Glow, Settings }
-import ./stroke { Stroke }
-import ./travel { Nanoseconds, Point, nanoseconds_per_second }
+import ./stroke { Command, Stroke }
+import ./travel { Nanoseconds, Point, Speed, exact_travel_time, nanoseconds_per_second }
 
 // For each glow, a pixel has the average light that it showed in the latest frame, and the charge
 // that it kept for later ones. A charge is light times nanoseconds. It's an array so that one
@@ -46,6 +46,7 @@ pub data Light { red: F32, green: F32, blue: F32 }
 pub type Screen {
   pub readonly across: Axis,
   pub readonly up: Axis,
+  pub readonly draw_speed: Speed,
   fast: Glow,
   slow: Glow,
   // The charge that the beam delivers in a nanosecond, at full intensity.
@@ -60,6 +61,7 @@ pub type Screen {
 pub spec fn Screen.has_settings_of(self, other: Screen) -> Bool {
   identical(@across, other.across)
     and identical(@up, other.up)
+    and @draw_speed == other.draw_speed
     and identical(@fast, other.fast)
     and identical(@slow, other.slow)
     and identical(@power, other.power)
@@ -83,7 +85,16 @@ pub fn Screen.new(settings: Settings) -> Screen fails BadSetting {
 
   cells = List.filled(across.pixels * up.pixels, [0.0; 4])
   dwell = F64(min(settings.refresh_period, longest_refresh)) / spots_per_refresh
-  Screen { across, up, fast: settings.fast, slow: settings.slow, power, dwell, cells }
+  Screen {
+    across,
+    up,
+    draw_speed: settings.draw_speed,
+    fast: settings.fast,
+    slow: settings.slow,
+    power,
+    dwell,
+    cells,
+  }
 }
 
 // Begins a frame with the light that earlier frames left behind.
@@ -119,15 +130,15 @@ pub fn Screen.expose(edit self, trace: Trace, frame: Frame) {
   claim every Screen.draw(screen) returned _ { identical(self, screen) }
 
   stroke = trace.stroke
-  (to, intensity) = (stroke.command.target(), stroke.command.intensity)
-  glide = match stroke.command.action {
+  (command, to) = (stroke.command, stroke.command.target())
+  glide = match command.action {
     :move => return
-    :line => Glide { from: stroke.from, to, start: stroke.start, end: stroke.arrival, intensity }
-    :dot => Glide { from: to, to, start: stroke.arrival, end: stroke.end, intensity }
+    :line => Glide { command, from: stroke.from, to, start: stroke.start, end: stroke.arrival }
+    :dot => Glide { command, from: to, to, start: stroke.arrival, end: stroke.end }
   }
 
   (start, end) = (max(trace.start, glide.start), min(trace.end, glide.end))
-  if intensity > 0 and start < end { @draw(glide, start, end, frame) }
+  if command.intensity > 0 and start < end { @draw(glide, start, end, frame) }
 }
 
 pub spec fn is_switched_off(trace: Trace) -> Bool {
@@ -138,12 +149,12 @@ pub spec fn is_switched_off(trace: Trace) -> Bool {
 }
 
 // The part of a stroke in which the beam is switched on.
-data Glide { from: Point, to: Point, start: Nanoseconds, end: Nanoseconds, intensity: u8 }
+data Glide { command: Command, from: Point, to: Point, start: Nanoseconds, end: Nanoseconds }
 
 spec fn Glide.is_lit_part_of(self, stroke: Stroke) -> Bool {
   command = stroke.command
   @to == Point { x: command.x, y: command.y }
-    and @intensity == command.intensity
+    and @command == command
     and @end == stroke.end
     and if command.action is :dot {
       @from == @to and @start == stroke.arrival
@@ -172,7 +183,10 @@ fn Screen.draw(edit self, glide: Glide, start: Nanoseconds, end: Nanoseconds, fr
   last = min(min(last_time / time_per_spot, min(leaves_x, leaves_y) * spots).ceil(), spots)
   if first >= last { return }
 
-  power = @power * F64(glide.intensity) / 255.0
+  // A line's time was rounded up to a nanosecond, so it's dimmed to give its exact time's light.
+  shortest = exact_travel_time(glide.from, glide.to, @draw_speed)
+  dimming = max(shortest, F64(glide.command.duration)) / F64(glide.end - glide.start)
+  power = @power * F64(glide.command.intensity) / 255.0 * dimming
   for spot in spot_number(first)..spot_number(last) {
     leaves_at = min(F64(spot + 1) * time_per_spot, last_time)
     duration = leaves_at - max(F64(spot) * time_per_spot, first_time)

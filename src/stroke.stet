@@ -5,7 +5,8 @@ import ./travel { Nanoseconds, Point, Speed, can_travel, travel_time }
 pub type Action =
   // Goes to the target with the beam switched off, whatever the command's intensity.
   | move
-  // Draws a straight line to the target.
+  // Draws a straight line to the target. It gives the light of its length over `draw_speed`, or of
+  // its duration if that's longer.
   | line
   // Goes to the target with the beam switched off, and shines there for the command's duration.
   | dot

@@ -36,6 +36,12 @@ pub fn travel_time(from: Point, to: Point, speed: Speed) -> Nanoseconds {
   time
 }
 
+// In nanoseconds, and not rounded up as `travel_time` is.
+pub fn exact_travel_time(from: Point, to: Point, speed: Speed) -> F64 {
+  length = (F64(to.x) - F64(from.x)).hypot(F64(to.y) - F64(from.y))
+  length * F64(nanoseconds_per_second) / F64(speed)
+}
+
 proof fn squares_keep_order(low: Int, high: Int) {
   claim if 0 <= low <= high { low * low <= high * high }
 }

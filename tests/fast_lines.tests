@@ -4,7 +4,7 @@ import random { Rng }
 import ../phosphor { Display }
 import ../src/settings { Settings }
 import ../src/stroke { Action, Command }
-import ./helpers { any_size, light_across_line, small, whole_image }
+import ./helpers { any_size, light_across_line, photograph, small, whole_image }
 
 const second = 1_000_000_000
 const square = Settings { image_width: 64, image_height: 64, grid_width: 64, grid_height: 64 }
@@ -114,5 +114,24 @@ test "a line gives the light of its exact time or its duration, and a dot of its
 
     // A glow below 1e-12 may be dropped, which shows in a brief dot on the slowest beams.
     expect light_in_units(edit rng, speed, commands).is_near(expected, 1e-6 * expected + 1e-13)
+  }
+}
+
+test "the longest line has its true light where it crosses the screen, at any speed" {
+  var display = Display.new(Settings {
+    ..small,
+    draw_speed: each(300_000_000, Int.max_value()),
+    move_speed: Int.max_value(),
+  })
+
+  display.submit([
+    Command { due: 0, action: :move, x: i32.min_value(), y: 5 },
+    Command { due: 0, action: :line, x: i32.max_value(), y: 5 },
+  ])
+
+  until = display.free_at() + 2000
+  photo = photograph(edit display, until)
+  for x in 0..32 {
+    expect (F64(photo.at(x, 5).red) * F64(until) / 1000.0).is_near(1.0, 0.005)
   }
 }
