@@ -58,15 +58,21 @@ The header, dist/c/phosphor.h, describes every setting, field and refusal.
 
 ## Speed
 
-These are for one server core, with a beam that's lit all the time, and include `read_pixels`. They come from hosts/c/load.c. A display takes 32 bytes for each pixel.
+**Even the default image may not fit in a frame,** which is 16.7 ms at 60 frames a second. The time varies a lot, between machines and between runs on one. These are the ranges that have been seen on one server core, with a beam that's lit all the time. They include `read_pixels`.
 
-| Image | Beam, in grid units a second | One frame of 1/60 s takes |
+| Image | Beam, in grid units a second | One frame of 1/60 s has taken |
 |-|-|-|
-| 1024 × 1024 | 1 million (the default) | 8 ms |
-| 1024 × 1024 | 5 million | 26 ms |
-| 2160 × 2160 | 1 million | 28 ms |
+| 1024 × 1024 (the default) | 1 million (the default) | 8 to 35 ms |
+| 1024 × 1024 | 5 million | 26 to 61 ms |
+| 2160 × 2160 | 1 million | 28 to 105 ms |
 
-So for a 4K window at 60 frames a second, ask for a smaller image and scale it up.
+So measure your own machine, a few times over:
+
+    stet release phosphor.stet --lib c -o dist/c
+    cc -O2 -iquote dist/c hosts/c/load.c dist/c/libphosphor.a -pthread -lm -o dist/load
+    dist/load
+
+It prints the time of a frame for each size and speed, and the first two lines are for the defaults, with long lines and with short ones. If a frame takes too long, ask for a smaller image and scale it up, as you'll have to for a 4K window. A display takes 32 bytes for each pixel.
 
 ## How exact the light is
 
