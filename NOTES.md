@@ -9,6 +9,9 @@
 6. My frame rate doesn't change how much light I see: each image is the average over its frame.
 7. While each of my pictures has one `due`, takes longer than a refresh, and is due no more than a refresh after the last one ended, I'm never told that drawing has caught up.
 8. A straight stroke at full speed gives the same total light however I cut it into lines, at any drawing speed.
+9. My pen reports each command that passes under it, lit and on the screen, once and in order, and nothing else. While I hold it still, my frame rate doesn't change its hits.
+10. A hit that I'm told of ahead is just the one that I then get, unless I change the pen first.
+11. The pen never changes an image, a command's timing or a report of falling behind.
 
 ## Other rules
 - The grid's origin is at the bottom left, where the beam starts. Images run from the top left.
@@ -27,3 +30,9 @@
 - A spot that's narrower than about 1.4 pixels is widened to that, and keeps its total light.
 - A glow that has faded below a light of 1e-12 may be dropped, so that the screen gets back to true black.
 - Settings are fixed for the life of a display. A player scales the image when its window changes size.
+- The pen follows the beam's exact, steady path over a command's rounded-up time, and not the hops in which a line is drawn. A line with no length shines in place for its duration, and the pen sees it as it would a dot.
+- A hit comes when its command is really drawn. One that's submitted after its time has passed can't start before the end of the last frame, so rule 9's hits are the same at any frame rate only if the commands start at the same times.
+- A command that has had its hit gets no other, even if the pen is lifted and put back while it's still being drawn.
+- A pen's radius has no upper limit.
+- A refused frame isn't a frame, so the last one's hits can still be read. There are none before the first frame.
+- Reading hits leaves the rest of a larger buffer alone.
