@@ -5,8 +5,8 @@ import ./axis { Axis }
 import ./beam { Trace }
 import ./glow { fading, fading_of_pulse }
 import ./settings { BadSetting, Glow, Settings }
-import ./stroke { Command, Stroke }
-import ./travel { Nanoseconds, Point, Speed, exact_travel_time, nanoseconds_per_second }
+import ./stroke { Glide }
+import ./travel { Nanoseconds, Speed, exact_travel_time, nanoseconds_per_second }
 
 // For each glow, a pixel has the average light that it showed in the latest frame, and the charge
 // that it kept for later ones. A charge is light times nanoseconds. It's an array so that one
@@ -129,16 +129,9 @@ pub fn Screen.expose(edit self, trace: Trace, frame: Frame) {
   claim if Screen.draw never called { identical(self, old self) }
   claim every Screen.draw(screen) returned _ { identical(self, screen) }
 
-  stroke = trace.stroke
-  (command, to) = (stroke.command, stroke.command.target())
-  glide = match command.action {
-    :move => return
-    :line => Glide { command, from: stroke.from, to, start: stroke.start, end: stroke.arrival }
-    :dot => Glide { command, from: to, to, start: stroke.arrival, end: stroke.end }
-  }
-
+  glide = trace.stroke.glide() else return
   (start, end) = (max(trace.start, glide.start), min(trace.end, glide.end))
-  if command.intensity > 0 and start < end { @draw(glide, start, end, frame) }
+  if start < end { @draw(glide, start, end, frame) }
 }
 
 pub spec fn is_switched_off(trace: Trace) -> Bool {
@@ -146,21 +139,6 @@ pub spec fn is_switched_off(trace: Trace) -> Bool {
   command.action is :move
     or command.intensity == 0
     or (command.action is :dot and trace.end <= trace.stroke.arrival)
-}
-
-// The part of a stroke in which the beam is switched on.
-data Glide { command: Command, from: Point, to: Point, start: Nanoseconds, end: Nanoseconds }
-
-spec fn Glide.is_lit_part_of(self, stroke: Stroke) -> Bool {
-  command = stroke.command
-  @to == Point { x: command.x, y: command.y }
-    and @command == command
-    and @end == stroke.end
-    and if command.action is :dot {
-      @from == @to and @start == stroke.arrival
-    } else {
-      @from == stroke.from and @start == stroke.start
-    }
 }
 
 // Draws the part of a glide from `start` to `end`. The spots are laid out along the whole glide,

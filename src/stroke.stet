@@ -42,6 +42,35 @@ pub fn Command.target(self) -> Point {
   Point { x: @x, y: @y }
 }
 
+// The part of a stroke in which the beam is switched on.
+pub data Glide { command: Command, from: Point, to: Point, start: Nanoseconds, end: Nanoseconds }
+  where start < end
+
+pub spec fn Glide.is_lit_part_of(self, stroke: Stroke) -> Bool {
+  command = stroke.command
+  @to == Point { x: command.x, y: command.y }
+    and @command == command
+    and @end == stroke.end
+    and if command.action is :dot {
+      @from == @to and @start == stroke.arrival
+    } else {
+      @from == stroke.from and @start == stroke.start
+    }
+}
+
+// Returns none if the beam is never switched on.
+pub fn Stroke.glide(self) -> Glide? {
+  to = @command.target()
+  (from, start) = match @command.action {
+    :move => return none
+    :line => (@from, @start)
+    :dot => (to, @arrival)
+  }
+
+  if @command.intensity == 0 or start == @end { return none }
+  Glide { command: @command, from, to, start, end: @end }
+}
+
 fn Speeds.limit(self, action: Action) -> Speed {
   match action {
     :line => @draw
