@@ -1,0 +1,151 @@
+// When and where a lit beam passes through a pen's view. A line may just graze the rim, billions of
+// units from its ends and years from its start, so this is all worked out in whole numbers.
+
+import big { Integer }
+import ./stroke { Glide }
+import ./travel { Nanoseconds, Point }
+
+pub type Radius = Int where it >= 1
+
+// What a pen can see: the part of its circle that's between the origin and the screen's far corner.
+// The rim and the edges count.
+pub data View { center: Point, radius: Radius, corner: Point }
+
+// A moment, rounded down, and the grid point that was nearest to the beam at the exact moment.
+pub data Sighting { time: Nanoseconds, place: Point }
+
+// A view has no dents, so a straight glide is in it for one stretch of time at most.
+data Pass { first: Sighting, last_time: Nanoseconds }
+
+// How far along a glide the beam is, as the fraction `part / whole`.
+data Way { part: i128, whole: i128 } where whole >= 1
+
+// No two grid points are this far apart, so a wider pen sees no more.
+const widest_radius = 1 << 33
+
+// The first moment, from `now` on, at which the glide is in view.
+pub fn View.first_sighting(self, glide: Glide, now: Nanoseconds) -> Sighting? {
+  pass = try @pass(glide)
+  if now <= pass.first.time { return pass.first }
+  if now > pass.last_time { return none }
+
+  way = Way { part: now - glide.start, whole: glide.end - glide.start }
+  Sighting { time: now, place: nearest_point(glide, steps => way.floor(steps)) }
+}
+
+fn View.pass(self, glide: Glide) -> Pass? {
+  (enters, leaves) = try @part_on_screen(glide)
+  nearest = @closest_approach(glide, enters, leaves)
+  if @compare_with_rim(glide, nearest) > 0 { return none }
+
+  // The beam stops shining at the glide's end, so it's too late to come into view then.
+  duration = glide.end - glide.start
+  first = @steps_to_view(glide, enters, nearest, duration)
+  if first == duration { return none }
+
+  // Past its closest approach, it only gets farther from the center.
+  last = last_step(nearest.floor(duration), leaves.floor(duration), step => {
+    @compare_with_rim(glide, Way { part: step, whole: duration }) <= 0
+  })
+
+  place = nearest_point(glide, steps => @steps_to_view(glide, enters, nearest, steps))
+  Pass {
+    first: Sighting { time: glide.start + first, place },
+    last_time: glide.start + min(last, duration - 1),
+  }
+}
+
+// Where the glide comes onto the screen, and where it leaves or ends.
+fn View.part_on_screen(self, glide: Glide) -> (Way, Way)? {
+  (enters_x, leaves_x) = try part_in_range(glide.from.x, glide.to.x, @corner.x)
+  (enters_y, leaves_y) = try part_in_range(glide.from.y, glide.to.y, @corner.y)
+  enters = if enters_x.is_before(enters_y) { enters_y } else { enters_x }
+  leaves = if leaves_x.is_before(leaves_y) { leaves_x } else { leaves_y }
+  if leaves.is_before(enters) { none } else { (enters, leaves) }
+}
+
+// The part of a trip in which one coordinate is from 0 to `highest`.
+fn part_in_range(from: i32, to: i32, highest: i32) -> (Way, Way)? {
+  (low, high) = (max(min(from, to), 0), min(max(from, to), highest))
+  if low > high { return none }
+  if from == to {
+    return (Way { part: 0, whole: 1 }, Way { part: 1, whole: 1 })
+  }
+
+  whole = (i128(to) - from).abs()
+  at_low = Way { part: (i128(low) - from).abs(), whole }
+  at_high = Way { part: (i128(high) - from).abs(), whole }
+  if from < to { (at_low, at_high) } else { (at_high, at_low) }
+}
+
+// Where the beam is nearest to the center, from `enters` to `leaves`.
+fn View.closest_approach(self, glide: Glide, enters: Way, leaves: Way) -> Way {
+  if glide.from == glide.to { return enters }
+
+  (across, up) = (i128(glide.to.x) - glide.from.x, i128(glide.to.y) - glide.from.y)
+  way = Way {
+    part: (i128(@center.x) - glide.from.x) * across + (i128(@center.y) - glide.from.y) * up,
+    whole: across * across + up * up,
+  }
+
+  if way.is_before(enters) { enters } else if leaves.is_before(way) { leaves } else { way }
+}
+
+// With the glide cut into equal steps, how many the beam has completed when it comes into view.
+// That's between `enters` and `nearest`, where it only gets closer to the center.
+fn View.steps_to_view(self, glide: Glide, enters: Way, nearest: Way, steps: Int) -> Int {
+  last_step(enters.floor(steps), nearest.floor(steps), step => {
+    @compare_with_rim(glide, Way { part: step, whole: steps }) >= 0
+  })
+}
+
+// Returns -1 if the beam is inside the circle, 0 if it's on the rim, and 1 if it's outside.
+fn View.compare_with_rim(self, glide: Glide, way: Way) -> Int {
+  (from, to) = (glide.from, glide.to)
+  across = (i128(from.x) - @center.x) * way.whole + (i128(to.x) - from.x) * way.part
+  up = (i128(from.y) - @center.y) * way.whole + (i128(to.y) - from.y) * way.part
+  reach = min(@radius, widest_radius) * way.whole
+  if max(max(across.abs(), up.abs()), reach) <= Int.max_value() {
+    return Int((across * across + up * up - reach * reach).sign())
+  }
+
+  square(across).add(square(up)).compare(square(reach))
+}
+
+fn square(side: i128) -> Integer {
+  wide = Integer.from_i128(side)
+  wide.mul(wide)
+}
+
+// The last step after `low`, and up to `high`, that passes a test, or `low` if none does. The steps
+// that pass have to come before those that don't.
+fn last_step(low: Int, high: Int, passes: fn(Int) -> Bool) -> Int {
+  var found = low, limit = high
+  while found < limit {
+    middle = limit - (limit - found) / 2
+    if passes(middle) { found = middle } else { limit = middle - 1 }
+  }
+
+  found
+}
+
+// `completed` says where the beam is: of so many equal steps of the glide, how many are behind it.
+fn nearest_point(glide: Glide, completed: fn(Int) -> Int) -> Point {
+  Point {
+    x: nearest_coordinate(glide.from.x, glide.to.x, completed),
+    y: nearest_coordinate(glide.from.y, glide.to.y, completed),
+  }
+}
+
+fn nearest_coordinate(from: i32, to: i32, completed: fn(Int) -> Int) -> i32 {
+  trip = Int(to) - from
+  half_units = completed(2 * trip.abs())
+  i32(from + trip.sign() * ((half_units + 1) / 2))
+}
+
+fn Way.is_before(self, other: Way) -> Bool { @part * other.whole < other.part * @whole }
+
+// With the glide cut into equal steps, how many are complete by here.
+fn Way.floor(self, steps: Int) -> Int {
+  Int(@part.mul_div(steps, @whole, :floor) else panic("a way is no longer than its glide"))
+}
