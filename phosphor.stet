@@ -2,18 +2,21 @@
 // submits timed commands, and advances the display to the end of each of its own frames.
 
 import ./src/beam { BadCommand, Beam }
+import ./src/pen { Hit, Pen }
 import ./src/screen { Frame, Light, Screen }
 import ./src/settings { BadSetting, Settings }
 import ./src/stroke { Command, Speeds }
 import ./src/tone
+import ./src/travel { Point }
 
-// Settings are fixed for the life of a display: its beam and its screen each keep their own, and
+// Settings are fixed for the life of a display: its beam, screen and pen each keep their own, and
 // only a new display gets new ones.
 claim never uses Beam.new except [Display.new]
 claim never uses Screen.new except [Display.new]
+claim never uses Pen.new except [Display.new]
 
 // One display, whose clock starts at 0 and counts nanoseconds.
-pub type Display { beam: Beam, screen: Screen }
+pub type Display { beam: Beam, screen: Screen, pen: Pen }
 
 // Each method claims this itself, since the C header lists a `claim every method` as not proved
 // even when it is.
@@ -21,6 +24,7 @@ spec fn Display.has_settings_of(self, other: Display) -> Bool {
   @beam.speeds == other.beam.speeds
     and @beam.refresh_period == other.beam.refresh_period
     and @screen.has_settings_of(other.screen)
+    and @pen.corner == other.pen.corner
 }
 
 // How the drawing went during one frame.
@@ -42,15 +46,19 @@ pub type BadFrame =
   | not_later
 
 pub type BadBuffer =
-  // The image doesn't fit in it.
+  // The image, or the last frame's hits, won't fit in it.
   | too_small
   // The stride is less than the image's width.
   | rows_overlap
 
+pub type BadPen =
+  // The radius is below 1.
+  | radius
+
 // The settings of a generic display that's refreshed 60 times a second.
 export fn default_settings() -> Settings { Settings {} }
 
-// Makes a dark display whose beam is switched off, at the origin.
+// Makes a dark display whose beam is switched off, at the origin, and whose pen is lifted.
 export fn Display.new(settings: Settings) -> Display fails BadSetting {
   claim if succeeds {
     result.beam.refresh_period == settings.refresh_period
@@ -70,7 +78,11 @@ export fn Display.new(settings: Settings) -> Display fails BadSetting {
 
   if settings.fault() is some(fault) { fail fault }
   speeds = Speeds { draw: settings.draw_speed, move: settings.move_speed }
-  Display { beam: Beam.new(speeds, settings.refresh_period), screen: Screen.new(settings) }
+  Display {
+    beam: Beam.new(speeds, settings.refresh_period),
+    screen: Screen.new(settings),
+    pen: Pen.new(Point { x: settings.grid_width - 1, y: settings.grid_height - 1 }),
+  }
 }
 
 // Queues commands behind those that are waiting. If one is refused, none of them is queued.
@@ -196,6 +208,7 @@ export fn Display.advance(edit self, until: Int) -> Report fails BadFrame {
   lag = @beam.lag_by(until)
   is_behind = lag > @beam.refresh_period or @beam.was_recently_late()
   frame = Frame { start: @beam.now, end: until }
+  @pen.watch(@beam, until)
   @screen.fade(frame)
   for trace in @beam.advance(until) { @screen.expose(trace, frame) }
 
@@ -254,4 +267,26 @@ export fn Display.read_pixels(self, edit image: [u32], stride: Int) fails BadBuf
     edit row = image[y * stride..y * stride + width]
     for x in 0..width { row[x] = tone.pixel(@screen.light(y * width + x)) }
   }
+}
+
+// Holds the light pen to the screen, or moves it, from the end of the last frame on. Its center is
+// any grid point, and its radius is in grid units. It sees a command while the beam's center is
+// lit, on the screen, and in that circle or on its rim. A refused call changes nothing.
+export fn Display.hold_pen(edit self, x: i32, y: i32, radius: Int) fails BadPen {
+  if radius < 1 { fail :radius }
+  @pen.hold(Point { x, y }, radius)
+}
+
+// Lifts the pen, so that it sees nothing from the end of the last frame on.
+export fn Display.lift_pen(edit self) { @pen.lift() }
+
+// How many hits the last frame had, from its start up to but not including its end. A command has
+// one hit at most, even if it spans frames.
+export fn Display.hit_count(self) -> Int { @pen.hits.size }
+
+// Writes the last frame's hits in order, and leaves the rest of the buffer alone. They stay the
+// same until the next frame.
+export fn Display.read_hits(self, edit hits: [Hit]) fails BadBuffer {
+  if hits.size < @pen.hits.size { fail :too_small }
+  for i, hit in @pen.hits { hits[i] = hit }
 }

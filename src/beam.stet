@@ -36,6 +36,8 @@ pub type Beam {
   pub readonly newest: Stroke,
   // The strokes that have left the queue, oldest first. Only claims use it, so it isn't stored.
   pub readonly finished: ProofOnly<List<Stroke>>,
+  // How many those are, which is also the number of the first command in the queue.
+  pub readonly finished_count: Size,
   // When the last of those that were late ended.
   last_late_end: Nanoseconds?,
 }
@@ -44,6 +46,7 @@ pub type Beam {
   claim every i in 1..@queue.size { @queue[i].from == @queue[i - 1].command.target() }
   claim every stroke in @queue { stroke.end >= @now and stroke.is_paced(@speeds) }
   claim every stroke in @finished { stroke.end <= @now }
+  claim @finished_count == @finished.size
   claim if @queue.size == 0 { @newest.end <= @now } else { @newest == @queue[@queue.size - 1] }
   claim is_last_late_end(@last_late_end, @finished, @refresh_period)
   claim every method {
@@ -82,6 +85,7 @@ pub fn Beam.new(speeds: Speeds, refresh_period: Nanoseconds) -> Beam {
     queue: Deque(),
     newest,
     finished: proof_only([]),
+    finished_count: 0,
     last_late_end: none,
   }
 }
@@ -216,6 +220,7 @@ pub fn Beam.advance(edit self, until: Nanoseconds) -> List<Trace> {
     traces.push(Trace { stroke, start: max(stroke.start, @now), end: stroke.end })
     if stroke.end - stroke.command.due > @refresh_period { @last_late_end = stroke.end }
     @finished = proof_only(@finished + [stroke])
+    @finished_count += 1
     @queue.pop_front()
   }
 

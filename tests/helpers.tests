@@ -2,6 +2,7 @@
 
 import random { Rng }
 import ../phosphor { Display }
+import ../src/pen { Hit }
 import ../src/screen { Light }
 import ../src/settings { Glow, Settings }
 import ../src/stroke { Command }
@@ -48,6 +49,14 @@ pub fn whole_image(display: Display, settings: Settings) -> List<Light> {
   var image = List.filled(settings.image_width * settings.image_height, black)
   display.read_light(edit image)
   image
+}
+
+pub const no_hit = Hit { number: -1, time: -1, x: -1, y: -1 }
+
+pub fn last_hits(display: Display) -> List<Hit> {
+  var hits = List.filled(display.hit_count(), no_hit)
+  display.read_hits(edit hits)
+  hits
 }
 
 // The area under a Gaussian that's 1 high, and 1 wide at half of that.
