@@ -290,3 +290,8 @@ export fn Display.read_hits(self, edit hits: [Hit]) fails BadBuffer {
   if hits.size < @pen.hits.size { fail :too_small }
   for i, hit in @pen.hits { hits[i] = hit }
 }
+
+// The first hit that's still to come from the command with this number or a later one, if the pen
+// stays as it is. Any number is allowed. It only looks at commands from that one on, so asking
+// about the newest is quick however many are waiting.
+export fn Display.next_hit(self, number: Int) -> Hit? { @pen.next_hit(@beam, number) }

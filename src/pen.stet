@@ -48,6 +48,17 @@ pub fn Pen.watch(edit self, beam: Beam, until: Nanoseconds) {
   if @hits.last() is some(hit) { @first_unseen = hit.number + 1 }
 }
 
+// The first hit that's still to come from the command with this number, or from a later one.
+pub fn Pen.next_hit(self, beam: Beam, number: Int) -> Hit? {
+  if @view is none { return none }
+
+  for at in max(number, beam.finished_count) - beam.finished_count..beam.queue.size {
+    if @coming_hit(beam, at) is some(hit) { return hit }
+  }
+
+  none
+}
+
 // The hit that a stroke in the beam's queue has still to give, if the pen stays as it is.
 fn Pen.coming_hit(self, beam: Beam, at: Int) -> Hit? {
   number = beam.finished_count + at

@@ -45,11 +45,15 @@ fn one_frame(x: i32, y: i32, commands: [Command], settings: Settings = defaults)
 test "a hit is in the frame that has its time, and in no other" {
   var display = with_pen(500, 100, the_stroke)
   expect display.hit_count() == 0
+  expect display.next_hit(each(Int.min_value(), -1, 0, 1)) == stroke_hit
+  expect display.next_hit(each(2, Int.max_value())) is none
   expect frame(edit display, 425_356) == []
+  expect display.next_hit(0) == stroke_hit
   expect frame(edit display, 425_357) == [stroke_hit]
   display.lift_pen()
   expect last_hits(display) == [stroke_hit]
   display.hold_pen(500, 100, 10)
+  expect display.next_hit(0) is none
   expect frame(edit display, millisecond) == []
 }
 
@@ -70,6 +74,7 @@ test "a lifted pen sees nothing, and a held one doesn't see afterglow" {
 
   display.lift_pen()
   display.submit(the_stroke)
+  expect display.next_hit(0) is none
   expect frame(edit display, 4 * millisecond) == []
 }
 
@@ -92,8 +97,10 @@ test "a pen that's moved onto a slow line sees it at once, and only once" {
   display.hold_pen(50, 0, 10)
   expect frame(edit display, 20 * millisecond) == []
   display.hold_pen(205, 0, 10)
+  expect display.next_hit(0) == hit(1, 20 * millisecond, 200, 0)
   expect frame(edit display, 30 * millisecond) == [hit(1, 20 * millisecond, 200, 0)]
   display.hold_pen(400, 0, 10)
+  expect display.next_hit(0) is none
   expect frame(edit display, 100 * millisecond) == []
 }
 
@@ -120,6 +127,18 @@ test "hits are numbered over the display's life, and refusals change nothing" {
 
   display.submit([dot(500, 0)])
   expect frame(edit display, 64 * millisecond) == [hit(40, 48_125_000, 500, 0)]
+}
+
+test "asking ahead passes over commands that are earlier, finished or not seen" {
+  var display = with_pen(0, 0, [dot(0, 0), dot(1, 0), dot(99, 0), move(0, 0), dot(2, 0)])
+  (second, last) = (hit(1, 1250, 1, 0), hit(4, 53_000, 2, 0))
+  expect display.next_hit(1) == second and display.next_hit(2) == last
+
+  expect frame(edit display, 1100) == [hit(0, 0, 0, 0)]
+  expect display.next_hit(each(Int.min_value(), 0, 1)) == second
+  expect display.next_hit(4) == last and display.next_hit(5) is none
+  expect frame(edit display, millisecond) == [second, last]
+  expect display.next_hit(0) is none
 }
 
 test "the pen sees only what's on the screen" {
