@@ -1,7 +1,6 @@
 // When and where a lit beam passes through a pen's view. A line may just graze the rim, billions of
 // units from its ends and years from its start, so this is all worked out in whole numbers.
 
-import big { Integer }
 import ./stroke { Glide }
 import ./travel { Nanoseconds, Point }
 
@@ -104,17 +103,22 @@ fn View.compare_with_rim(self, glide: Glide, way: Way) -> Int {
   (from, to) = (glide.from, glide.to)
   across = (i128(from.x) - @center.x) * way.whole + (i128(to.x) - from.x) * way.part
   up = (i128(from.y) - @center.y) * way.whole + (i128(to.y) - from.y) * way.part
-  reach = min(@radius, widest_radius) * way.whole
-  if max(max(across.abs(), up.abs()), reach) <= Int.max_value() {
-    return Int((across * across + up * up - reach * reach).sign())
-  }
-
-  square(across).add(square(up)).compare(square(reach))
+  compare_length(across, up, min(@radius, widest_radius) * way.whole)
 }
 
-fn square(side: i128) -> Integer {
-  wide = Integer.from_i128(side)
-  wide.mul(wide)
+// The sign of across² + up² - reach². The squares can outgrow an i128, so this is long
+// multiplication, with two digits in each number.
+fn compare_length(across: i128, up: i128, reach: i128) -> Int {
+  base = 1 << 50
+  (a, b) = (across.floor_div(base), across.floor_mod(base))
+  (c, d) = (up.floor_div(base), up.floor_mod(base))
+  (e, f) = (reach.floor_div(base), reach.floor_mod(base))
+
+  low = b * b + d * d - f * f
+  middle = 2 * (a * b + c * d - e * f) + low.floor_div(base)
+  high = a * a + c * c - e * e + middle.floor_div(base)
+  if high < 0 { return -1 }
+  if high == 0 and middle.floor_mod(base) == 0 and low.floor_mod(base) == 0 { 0 } else { 1 }
 }
 
 // The last step after `low`, and up to `high`, that passes a test, or `low` if none does. The steps

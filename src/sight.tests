@@ -79,3 +79,12 @@ test "the longest and slowest line is seen to the nanosecond" {
   diagonal = glide((low, low), (high, high), level.end)
   expect view_at(high, low, Int.max_value()).seen(diagonal) == (-Int(low) * per_unit, 0, 0)
 }
+
+test "the largest lengths are compared exactly" {
+  unit = i128(1 << 47) * (1 << 48) + 12_345
+  (across, up, reach) = (-3 * unit, 4 * unit, 5 * unit)
+  expect compare_length(across, up, reach) == 0
+  expect compare_length(across, up, reach + 1) == -1
+  expect compare_length(across, up, reach - 1) == 1
+  expect compare_length(1, reach, reach) == 1
+}
