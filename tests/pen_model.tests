@@ -193,13 +193,19 @@ fn small_pen(edit rng: Rng) -> Circle {
 test "a moving pen agrees with the model, and changes nothing else" (seed: u64) {
   set_time_limit(120s)
   var rng = random.new(seed)
-  var session = small_session(edit rng)
-  for _ in 0..60 {
-    match rng.below(10) {
-      0..=2 => session.submit(small_command(edit rng, session.now + rng.below(30) - 20))
-      3..=4 => session.hold(small_pen(edit rng))
-      5 => if rng.below(3) == 0 { session.hold(none) }
-      else => session.advance(session.now + any_size(edit rng, 1, 40))
+  for _ in 0..5 {
+    var session = small_session(edit rng)
+    for _ in 0..60 {
+      match rng.below(12) {
+        0..=2 => session.submit(small_command(edit rng, session.now + rng.below(30) - 20))
+        3..=5 => session.hold(small_pen(edit rng))
+        6 => if rng.below(3) == 0 { session.hold(none) }
+        // This frame ends just at the next hit's time, or just after it.
+        7 => if session.display.next_hit(0) is some(hit) {
+          session.advance(max(hit.time + rng.below(2), session.now + 1))
+        }
+        else => session.advance(session.now + any_size(edit rng, 1, 40))
+      }
     }
   }
 }
