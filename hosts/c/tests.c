@@ -2,6 +2,7 @@
 #include <math.h>
 #include <stdio.h>
 #include <stdlib.h>
+#include <time.h>
 
 #include "check.h"
 #include "phosphor.h"
@@ -175,6 +176,73 @@ static void test_mistakes_are_refused_and_change_nothing(void) {
   phosphor_drop_Display(&display);
 }
 
+static void hold_pen(phosphor_Display *display, int32_t x, int32_t y, int64_t radius) {
+  CHECK(phosphor_Display_hold_pen(display, x, y, radius).kind == phosphor_NothingOrBadPen_ok);
+}
+
+// Each line takes 40 microseconds, and passes (20, 0).
+static phosphor_Display display_with_sweeps(int lines) {
+  phosphor_Display display = new_display();
+  for (int i = 0; i < lines; i++) submit(&display, phosphor_Action_line, i % 2 ? 0 : 40, 0);
+  hold_pen(&display, 20, 0, 5);
+  return display;
+}
+
+static bool is_hit_of_sweep(phosphor_Hit hit, int64_t number) {
+  return hit.number == number && hit.time == number * 40000 + 15000 &&
+         hit.x == (number % 2 ? 25 : 15) && hit.y == 0;
+}
+
+static void test_a_frame_can_have_a_million_hits(void) {
+  enum { LINES = 1000000 };
+  phosphor_Display display = display_with_sweeps(LINES);
+  phosphor_NothingOrBadPen held = phosphor_Display_hold_pen(&display, 0, 0, 0);
+  CHECK(held.kind == phosphor_NothingOrBadPen_failed && held.failed == phosphor_BadPen_radius);
+
+  advance(&display, phosphor_Display_free_at(&display));
+  phosphor_Display_lift_pen(&display);
+  CHECK(phosphor_Display_hit_count(&display) == LINES);
+
+  static phosphor_Hit hits[LINES];
+  phosphor_NothingOrBadBuffer read =
+      phosphor_Display_read_hits(&display, (phosphor_MutableHitSlice){hits, LINES - 1});
+  CHECK(read.kind == phosphor_NothingOrBadBuffer_failed);
+  CHECK(read.failed == phosphor_BadBuffer_too_small && hits[0].time == 0);
+
+  read = phosphor_Display_read_hits(&display, (phosphor_MutableHitSlice){hits, LINES});
+  CHECK(read.kind == phosphor_NothingOrBadBuffer_ok);
+  for (int i = 0; i < LINES; i++) CHECK(is_hit_of_sweep(hits[i], i));
+
+  advance(&display, INT64_MAX);
+  read = phosphor_Display_read_hits(&display, (phosphor_MutableHitSlice){NULL, 0});
+  CHECK(read.kind == phosphor_NothingOrBadBuffer_ok && phosphor_Display_hit_count(&display) == 0);
+  phosphor_drop_Display(&display);
+}
+
+// The best of several tries, since a busy machine can only make one slower.
+static clock_t time_to_ask_about_newest(int waiting) {
+  phosphor_Display display = display_with_sweeps(waiting);
+  clock_t best = 0;
+  for (int attempt = 0; attempt < 5; attempt++) {
+    clock_t start = clock();
+    for (int i = 0; i < 20000; i++) {
+      phosphor_HitOrNone hit = phosphor_Display_next_hit(&display, waiting - 1);
+      CHECK(hit.is_some && is_hit_of_sweep(hit.value, waiting - 1));
+    }
+    clock_t time = clock() - start;
+    if (attempt == 0 || time < best) best = time;
+  }
+
+  CHECK(!phosphor_Display_next_hit(&display, waiting).is_some);
+  phosphor_drop_Display(&display);
+  return best;
+}
+
+// A walk along the queue would take thousands of times as long.
+static void test_asking_about_the_newest_is_as_quick_with_a_million_waiting(void) {
+  CHECK(time_to_ask_about_newest(1000000) < 5 * time_to_ask_about_newest(10));
+}
+
 int main(void) {
   test_a_long_picture_falls_behind_and_is_finished();
   test_millions_of_strokes_give_all_of_their_light();
@@ -182,5 +250,7 @@ int main(void) {
   test_a_line_flashes_blue_and_trails_green();
   test_pixels_fill_their_rows_and_nothing_else();
   test_mistakes_are_refused_and_change_nothing();
+  test_a_frame_can_have_a_million_hits();
+  test_asking_about_the_newest_is_as_quick_with_a_million_waiting();
   puts("The C tests passed.");
 }
