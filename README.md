@@ -2,7 +2,7 @@
 
 A library for C that simulates the moving beam and the fading glow of an early line-drawing display, so that preserved software flickers, trails and brightens as it once did.
 
-Your player keeps the emulation and the window, and submits timed commands. The library steers a beam of limited speed, deposits light along its path, and fades a fast and a slow glow separately. For each of your frames it gives the average image, and says whether drawing has fallen behind.
+Your player keeps the emulation and the window, and submits timed commands. The library steers a beam of limited speed, deposits light along its path, and fades a fast and a slow glow separately. For each of your frames it gives the average image, and says whether drawing has fallen behind. It also has a light pen, which tells you which commands were drawn under it.
 
 ## Build it, and run the demo
 
@@ -10,8 +10,9 @@ Your player keeps the emulation and the window, and submits timed commands. The 
     cc -O2 -iquote dist/c hosts/c/player.c dist/c/libphosphor.a -pthread -lm -o dist/player
     mkdir -p dist/frames && dist/player dist/frames
 
-The demo flies two ships around a sun, overloads the beam for a second, and saves twelve PPM images. It prints:
+The demo flies two ships around a sun, picks one with the light pen, overloads the beam for a second, and saves twelve PPM images. It prints:
 
+    frame 28: the pen picked the inner ship at (512, 705)
     frame 122: falling behind
     frame 185: caught up
 
@@ -56,6 +57,46 @@ The header, dist/c/phosphor.h, describes every setting, field and refusal.
 - **Pacing.** Nothing is dropped, so the queue grows for as long as you outrun the beam. To avoid that, hold your emulated machine until `free_at`, as the demo does.
 - **Threads.** Use a display from one thread at a time. Displays share nothing.
 
+## Use the light pen
+
+The pen begins lifted. Hold it, move it or lift it between frames, with effect from the end of the last one. It sees a command while the beam's center is lit, on the screen, and in the pen's circle or on its rim. It never sees afterglow, and no line is too fast for it.
+
+A *hit* is the first moment at which it sees a command, so a command has one at most. It gives the command's `number`, the `time` rounded down to a nanosecond, and the nearest grid point. Accepted commands are numbered from 0, so count them as you submit them. A refused batch uses no numbers.
+
+In the program above, put this before the frame is advanced:
+
+```c
+// The center is a grid point, and the radius is at least 1. phosphor_Display_lift_pen lifts it.
+if (phosphor_Display_hold_pen(display, 500, 400, 10).kind != phosphor_NothingOrBadPen_ok) return 1;
+
+// If your machine can't wait for the frame, ask for the next hit of command 1 or a later one.
+phosphor_HitOrNone coming = phosphor_Display_next_hit(display, 1);
+if (coming.is_some) printf("a hit is coming at %lld ns\n", (long long)coming.value.time);
+```
+
+And put this after it, with stdlib.h included:
+
+```c
+size_t count = phosphor_Display_hit_count(display);
+phosphor_MutableHitSlice hits = {calloc(count, sizeof(phosphor_Hit)), count};
+if (count > 0 && !hits.data) return 1;
+if (phosphor_Display_read_hits(display, hits).kind != phosphor_NothingOrBadBuffer_ok) return 1;
+for (size_t i = 0; i < count; i++) {
+  phosphor_Hit hit = hits.data[i];
+  printf("command %lld at (%d, %d)\n", (long long)hit.number, hit.x, hit.y);  // 1 at (492, 394)
+}
+free(hits.data);
+```
+
+A frame's hits stay the same until the next frame. Asking ahead changes nothing, and holds for as long as you leave the pen as it is. Its answer may be for a later command than the one that you named, and its time may be frames away.
+
+**From a mouse to the grid.** The grid is stretched to fill the image, and its rows count from the bottom. So the pixel at `column` and `row`, counted from the image's top left, shows this grid point (hosts/c/mouse.h). If you scale the image to fit a window, undo that first.
+
+```c
+int32_t x = floor((column + 0.5) * settings.grid_width / settings.image_width);
+int32_t y = floor((settings.image_height - (row + 0.5)) * settings.grid_height / settings.image_height);
+```
+
 ## Speed
 
 **Even the default image may not fit in a frame,** which is 16.7 ms at 60 frames a second. The time varies a lot, between machines and between runs on one. These are the ranges that have been seen on one server core, with a beam that's lit all the time. They include `read_pixels`.
@@ -73,6 +114,8 @@ So measure your own machine, a few times over:
     dist/load
 
 It prints the time of a frame for each size and speed, and the first two lines are for the defaults, with long lines and with short ones. If a frame takes too long, ask for a smaller image and scale it up, as you'll have to for a 4K window. A display takes 32 bytes for each pixel.
+
+A lifted pen adds nothing that could be measured. A held one has added about 50 ns for each command that it misses, and up to 2 µs for each hit. `next_hit` takes that for each command from the one that you name up to its answer, however many are waiting before it.
 
 ## How exact the light is
 

@@ -16,7 +16,11 @@ compile player
 snapshots=$(mktemp -d)
 trap 'rm -r "$snapshots"' EXIT
 dist/player "$snapshots" > "$snapshots/log"
-printf 'frame 122: falling behind\nframe 185: caught up\n' | diff - "$snapshots/log"
+diff - "$snapshots/log" <<END
+frame 28: the pen picked the inner ship at (512, 705)
+frame 122: falling behind
+frame 185: caught up
+END
 test "$(cat "$snapshots"/*.ppm | wc -c)" -eq $((12 * (15 + 768 * 768 * 3)))
 
 compile load

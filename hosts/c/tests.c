@@ -5,6 +5,7 @@
 #include <time.h>
 
 #include "check.h"
+#include "mouse.h"
 #include "phosphor.h"
 
 static const int64_t MILLISECOND = 1000000;
@@ -243,6 +244,33 @@ static void test_asking_about_the_newest_is_as_quick_with_a_million_waiting(void
   CHECK(time_to_ask_about_newest(1000000) < 5 * time_to_ask_about_newest(10));
 }
 
+// A grid unit is three pixels wide and five high, so a dot has a middle pixel.
+static void test_a_mouse_on_a_dot_gives_its_grid_point(int32_t x, int32_t y) {
+  enum { COLUMNS = 3 * WIDTH, ROWS = 5 * HEIGHT };
+  phosphor_Settings settings = phosphor_default_settings();
+  settings.grid_width = WIDTH, settings.grid_height = HEIGHT;
+  settings.image_width = COLUMNS, settings.image_height = ROWS;
+  phosphor_DisplayOrBadSetting made = phosphor_Display_new(&settings);
+  CHECK(made.kind == phosphor_DisplayOrBadSetting_ok);
+
+  phosphor_Command dot = {
+      .action = phosphor_Action_dot, .x = x, .y = y, .intensity = 255, .duration = 1000};
+  phosphor_CommandSlice batch = {&dot, 1};
+  CHECK(phosphor_Display_submit(&made.ok, batch).kind == phosphor_NothingOrBadCommand_ok);
+  advance(&made.ok, MILLISECOND);
+
+  static phosphor_Light light[COLUMNS * ROWS];
+  phosphor_MutableLightSlice image = {light, COLUMNS * ROWS};
+  CHECK(phosphor_Display_read_light(&made.ok, image).kind == phosphor_NothingOrBadBuffer_ok);
+  int peak = 0;
+  for (int i = 0; i < COLUMNS * ROWS; i++) peak = light[i].blue > light[peak].blue ? i : peak;
+
+  int column = peak % COLUMNS, row = peak / COLUMNS;
+  CHECK(grid_x(&settings, column - 1) == x && grid_x(&settings, column + 1) == x);
+  CHECK(grid_y(&settings, row - 2) == y && grid_y(&settings, row + 2) == y);
+  phosphor_drop_Display(&made.ok);
+}
+
 int main(void) {
   test_a_long_picture_falls_behind_and_is_finished();
   test_millions_of_strokes_give_all_of_their_light();
@@ -252,5 +280,7 @@ int main(void) {
   test_mistakes_are_refused_and_change_nothing();
   test_a_frame_can_have_a_million_hits();
   test_asking_about_the_newest_is_as_quick_with_a_million_waiting();
+  test_a_mouse_on_a_dot_gives_its_grid_point(0, 0);
+  test_a_mouse_on_a_dot_gives_its_grid_point(WIDTH - 1, HEIGHT - 1);
   puts("The C tests passed.");
 }
