@@ -211,6 +211,7 @@ pub fn Beam.advance(edit self, until: Nanoseconds) -> List<Trace> {
     }
 
     invariant @finished == old @finished + waiting[..traces.size]
+    invariant @finished_count == @finished.size
     invariant is_last_late_end(@last_late_end, @finished, @refresh_period)
     invariant if @last_late_end is some(end) {
       every waiter in @queue { end <= waiter.end }
@@ -266,7 +267,7 @@ pub fn Beam.was_recently_late(self) -> Bool {
   @last_late_end is some(end) and @now - end < 2 * i128(@refresh_period)
 }
 
-proof fn precedes_the_rest(strokes: [Stroke], at: Int) {
+pub proof fn precedes_the_rest(strokes: [Stroke], at: Int) {
   require at >= 0
   require every i in 1..strokes.size { precedes(strokes[i - 1], strokes[i]) }
 

@@ -1,6 +1,6 @@
 // A light pen, which reports the commands that are drawn under it. It only reads the beam.
 
-import ./beam { Beam }
+import ./beam { Beam, precedes_the_rest }
 import ./sight { Radius, View }
 import ./travel { Nanoseconds, Point }
 
@@ -26,6 +26,14 @@ pub type Pen {
   // and so doesn't get a second hit.
   pub readonly first_unseen: Size,
 }
+  claim if @view is some(view) { view.corner == @corner }
+  claim every j in 0..@hits.size {
+    every i in 0..j { @hits[i].number < @hits[j].number }
+  }
+  claim every hit in @hits { hit.number < @first_unseen }
+  claim every method {
+    @corner == old @corner and @first_unseen >= old @first_unseen
+  }
 
 pub fn Pen.new(corner: Point) -> Pen { Pen { corner, view: none, hits: [], first_unseen: 0 } }
 
@@ -37,34 +45,80 @@ pub fn Pen.lift(edit self) { @view = none }
 
 // Finds the hits of the frame that the beam is about to run.
 pub fn Pen.watch(edit self, beam: Beam, until: Nanoseconds) {
-  @hits = []
-  if @view is none { return }
-
-  for at, stroke in beam.queue {
-    if stroke.start >= until { break }
-    if @coming_hit(beam, at) is some(hit) and hit.time < until { @hits.push(hit) }
+  claim @view == old @view
+  claim @first_unseen == if @hits.last() is some(hit) { hit.number + 1 } else { old @first_unseen }
+  claim every hit in @hits {
+    hit.time < until and (old self).coming_hit(beam, hit.number) == hit
   }
 
-  if @hits.last() is some(hit) { @first_unseen = hit.number + 1 }
+  claim every number: Int {
+    if (old self).coming_hit(beam, number) is some(hit) and hit.time < until { @hits.has(hit) }
+  }
+
+  var hits = List<Hit>()
+  if @view is not none {
+    for at, stroke in beam.queue {
+      invariant every j in 0..hits.size {
+        every i in 0..j { hits[i].number < hits[j].number }
+      }
+
+      invariant every hit in hits {
+        hit.number < beam.finished_count + at
+          and hit.time < until
+          and @coming_hit(beam, hit.number) == hit
+      }
+
+      invariant every number in beam.finished_count..beam.finished_count + at {
+        if @coming_hit(beam, number) is some(hit) and hit.time < until { hits.has(hit) }
+      }
+
+      proof precedes_the_rest(beam.queue.items(), at)
+      if stroke.start >= until { break }
+      if @coming_hit(beam, beam.finished_count + at) is some(hit) and hit.time < until {
+        hits.push(hit)
+      }
+    }
+  }
+
+  if hits.last() is some(hit) { @first_unseen = hit.number + 1 }
+  @hits = hits
 }
 
 // The first hit that's still to come from the command with this number, or from a later one.
 pub fn Pen.next_hit(self, beam: Beam, number: Int) -> Hit? {
+  claim if result is some(hit) {
+    hit.number >= number and @coming_hit(beam, hit.number) == hit
+  }
+
+  claim every other: Int {
+    if other >= number and @coming_hit(beam, other) is not none {
+      result is some(hit) and hit.number <= other
+    }
+  }
+
   if @view is none { return none }
 
-  for at in max(number, beam.finished_count) - beam.finished_count..beam.queue.size {
-    if @coming_hit(beam, at) is some(hit) { return hit }
+  for candidate in max(number, beam.finished_count)..beam.finished_count + beam.queue.size {
+    if @coming_hit(beam, candidate) is some(hit) { return hit }
   }
 
   none
 }
 
-// The hit that a stroke in the beam's queue has still to give, if the pen stays as it is.
-fn Pen.coming_hit(self, beam: Beam, at: Int) -> Hit? {
-  number = beam.finished_count + at
-  if number < @first_unseen { return none }
+// The hit that a command has still to give, if the pen stays as it is.
+pub fn Pen.coming_hit(self, beam: Beam, number: Int) -> Hit? {
+  claim if result is some(hit) {
+    at = number - beam.finished_count
+    hit.number == number
+      and number >= @first_unseen
+      and 0 <= at < beam.queue.size
+      and max(beam.now, beam.queue[at].start) <= hit.time < beam.queue[at].end
+  }
+
+  if number < max(@first_unseen, beam.finished_count) { return none }
 
   view = try @view
-  seen = try view.first_sighting(try beam.queue[at].glide(), beam.now)
+  stroke = try beam.queue.get(number - beam.finished_count)
+  seen = try view.first_sighting(try stroke.glide(), beam.now)
   Hit { number, time: seen.time, x: seen.place.x, y: seen.place.y }
 }

@@ -17,13 +17,23 @@ pub data Sighting { time: Nanoseconds, place: Point }
 data Pass { first: Sighting, last_time: Nanoseconds }
 
 // How far along a glide the beam is, as the fraction `part / whole`.
-data Way { part: i128, whole: i128 } where whole >= 1
+data Way { part: i128, whole: i128 } where 0 <= part <= whole and 1 <= whole <= 1 << 65
+
+// A distance on the grid, times a way's `whole`.
+type Side = i128 where -(1 << 98) <= it <= 1 << 98
+
+const base = 1 << 50
+type Digit = Int where -base <= it <= base
 
 // No two grid points are this far apart, so a wider pen sees no more.
 const widest_radius = 1 << 33
 
 // The first moment, from `now` on, at which the glide is in view.
 pub fn View.first_sighting(self, glide: Glide, now: Nanoseconds) -> Sighting? {
+  claim never panics
+  claim terminates
+  claim if result is some(seen) { max(now, glide.start) <= seen.time < glide.end }
+
   pass = try @pass(glide)
   if now <= pass.first.time { return pass.first }
   if now > pass.last_time { return none }
@@ -32,7 +42,20 @@ pub fn View.first_sighting(self, glide: Glide, now: Nanoseconds) -> Sighting? {
   Sighting { time: now, place: nearest_point(glide, steps => way.floor(steps)) }
 }
 
+// Waiting changes nothing until the sighting is in the past, and brings none where there was none.
+pub proof fn View.sighting_keeps(self, glide: Glide, now: Nanoseconds, later: Nanoseconds) {
+  require now <= later
+
+  spec coming = @first_sighting(glide, now)
+  claim if coming is none { @first_sighting(glide, later) is none }
+  claim if coming is some(seen) and later <= seen.time { @first_sighting(glide, later) == seen }
+}
+
 fn View.pass(self, glide: Glide) -> Pass? {
+  claim if result is some(pass) {
+    glide.start <= pass.first.time < glide.end and pass.last_time < glide.end
+  }
+
   (enters, leaves) = try @part_on_screen(glide)
   nearest = @closest_approach(glide, enters, leaves)
   if @compare_with_rim(glide, nearest) > 0 { return none }
@@ -56,6 +79,8 @@ fn View.pass(self, glide: Glide) -> Pass? {
 
 // Where the glide comes onto the screen, and where it leaves or ends.
 fn View.part_on_screen(self, glide: Glide) -> (Way, Way)? {
+  claim if result is some((enters, leaves)) { enters.whole < 1 << 32 and leaves.whole < 1 << 32 }
+
   (enters_x, leaves_x) = try part_in_range(glide.from.x, glide.to.x, @corner.x)
   (enters_y, leaves_y) = try part_in_range(glide.from.y, glide.to.y, @corner.y)
   enters = if enters_x.is_before(enters_y) { enters_y } else { enters_x }
@@ -79,20 +104,24 @@ fn part_in_range(from: i32, to: i32, highest: i32) -> (Way, Way)? {
 
 // Where the beam is nearest to the center, from `enters` to `leaves`.
 fn View.closest_approach(self, glide: Glide, enters: Way, leaves: Way) -> Way {
+  require enters.whole < 1 << 32, leaves.whole < 1 << 32
+
   if glide.from == glide.to { return enters }
 
   (across, up) = (i128(glide.to.x) - glide.from.x, i128(glide.to.y) - glide.from.y)
-  way = Way {
-    part: (i128(@center.x) - glide.from.x) * across + (i128(@center.y) - glide.from.y) * up,
-    whole: across * across + up * up,
-  }
-
+  part = (i128(@center.x) - glide.from.x) * across + (i128(@center.y) - glide.from.y) * up
+  whole = across * across + up * up
+  way = Way { part: part.clamp(0, whole), whole }
   if way.is_before(enters) { enters } else if leaves.is_before(way) { leaves } else { way }
 }
 
 // With the glide cut into equal steps, how many the beam has completed when it comes into view.
 // That's between `enters` and `nearest`, where it only gets closer to the center.
 fn View.steps_to_view(self, glide: Glide, enters: Way, nearest: Way, steps: Int) -> Int {
+  require steps >= 0
+
+  claim 0 <= result <= steps
+
   last_step(enters.floor(steps), nearest.floor(steps), step => {
     @compare_with_rim(glide, Way { part: step, whole: steps }) >= 0
   })
@@ -108,17 +137,24 @@ fn View.compare_with_rim(self, glide: Glide, way: Way) -> Int {
 
 // The sign of across² + up² - reach². The squares can outgrow an i128, so this is long
 // multiplication, with two digits in each number.
-fn compare_length(across: i128, up: i128, reach: i128) -> Int {
-  base = 1 << 50
-  (a, b) = (across.floor_div(base), across.floor_mod(base))
-  (c, d) = (up.floor_div(base), up.floor_mod(base))
-  (e, f) = (reach.floor_div(base), reach.floor_mod(base))
+fn compare_length(across: Side, up: Side, reach: Side) -> Int {
+  spec excess = across * across + up * up - reach * reach
+  claim result == if excess < 0 { -1 } else if excess == 0 { 0 } else { 1 }
 
-  low = b * b + d * d - f * f
-  middle = 2 * (a * b + c * d - e * f) + low.floor_div(base)
-  high = a * a + c * c - e * e + middle.floor_div(base)
+  (a, b) = digits(across)
+  (c, d) = digits(up)
+  (e, f) = digits(reach)
+  low: i128 = b * b + d * d - f * f
+  middle: i128 = 2 * (a * b + c * d - e * f) + low.floor_div(base)
+  high: i128 = a * a + c * c - e * e + middle.floor_div(base)
   if high < 0 { return -1 }
   if high == 0 and middle.floor_mod(base) == 0 and low.floor_mod(base) == 0 { 0 } else { 1 }
+}
+
+fn digits(side: Side) -> (Digit, Digit) {
+  claim side == result.0 * base + result.1
+
+  (Int(side.floor_div(base)), Int(side.floor_mod(base)))
 }
 
 // The last step after `low`, and up to `high`, that passes a test, or `low` if none does. The steps
@@ -126,6 +162,9 @@ fn compare_length(across: i128, up: i128, reach: i128) -> Int {
 fn last_step(low: Int, high: Int, passes: fn(Int) -> Bool) -> Int {
   var found = low, limit = high
   while found < limit {
+    invariant low <= found <= max(low, limit) and limit <= high
+    decreases limit - found
+
     middle = limit - (limit - found) / 2
     if passes(middle) { found = middle } else { limit = middle - 1 }
   }
@@ -147,9 +186,17 @@ fn nearest_coordinate(from: i32, to: i32, completed: fn(Int) -> Int) -> i32 {
   i32(from + trip.sign() * ((half_units + 1) / 2))
 }
 
-fn Way.is_before(self, other: Way) -> Bool { @part * other.whole < other.part * @whole }
+fn Way.is_before(self, other: Way) -> Bool {
+  require min(@whole, other.whole) < 1 << 32
+
+  @part * other.whole < other.part * @whole
+}
 
 // With the glide cut into equal steps, how many are complete by here.
 fn Way.floor(self, steps: Int) -> Int {
+  require steps >= 0
+
+  claim 0 <= result <= steps and result * @whole <= @part * steps < (result + 1) * @whole
+
   Int(@part.mul_div(steps, @whole, :floor) else panic("a way is no longer than its glide"))
 }

@@ -60,6 +60,11 @@ pub spec fn Glide.is_lit_part_of(self, stroke: Stroke) -> Bool {
 
 // Returns none if the beam is never switched on.
 pub fn Stroke.glide(self) -> Glide? {
+  spec lit_from = if @command.action is :dot { @arrival } else { @start }
+  claim (result is none)
+    == (@command.action is :move or @command.intensity == 0 or lit_from == @end)
+  claim if result is some(glide) { glide.is_lit_part_of(self) }
+
   to = @command.target()
   (from, start) = match @command.action {
     :move => return none
