@@ -27,6 +27,9 @@ spec fn Display.has_settings_of(self, other: Display) -> Bool {
     and @pen.corner == other.pen.corner
 }
 
+// The hit that a command has still to give, if the pen stays as it is.
+spec fn Display.coming_hit(self, number: Int) -> Hit? { @pen.coming_hit(@beam, number) }
+
 // How the drawing went during one frame.
 pub data Report {
   // How many commands were finished in this frame.
@@ -76,6 +79,14 @@ export fn Display.new(settings: Settings) -> Display fails BadSetting {
     result.beam.queue.size == 0 and result.beam.finished.size == 0
   }
 
+  claim if succeeds {
+    result.pen.corner.x == settings.grid_width - 1
+      and result.pen.corner.y == settings.grid_height - 1
+      and result.pen.view is none
+      and result.pen.hits.size == 0
+      and result.pen.first_unseen == 0
+  }
+
   if settings.fault() is some(fault) { fail fault }
   speeds = Speeds { draw: settings.draw_speed, move: settings.move_speed }
   Display {
@@ -89,7 +100,7 @@ export fn Display.new(settings: Settings) -> Display fails BadSetting {
 export fn Display.submit(edit self, commands: [Command]) fails BadCommand {
   claim @has_settings_of(old self)
   claim identical(@screen, old @screen) and @beam.now == old @beam.now
-  claim @beam.finished == old @beam.finished
+  claim @beam.finished == old @beam.finished and identical(@pen, old @pen)
 
   // A batch is refused just if it has a fault, and the refusal says where and which.
   claim if succeeds { (old @beam).are_in_turn(commands) }
@@ -101,6 +112,13 @@ export fn Display.submit(edit self, commands: [Command]) fails BadCommand {
   claim if succeeds {
     @beam.queue.size == waiting + commands.size
       and every i, command in commands { @beam.queue[waiting + i].command == command }
+  }
+
+  // A hit that was coming still is, and an earlier command doesn't gain one.
+  claim every number: Int {
+    if number < @beam.finished_count + waiting {
+      @coming_hit(number) == (old self).coming_hit(number)
+    }
   }
 
   @beam.submit(commands)
@@ -202,6 +220,33 @@ export fn Display.advance(edit self, until: Int) -> Report fails BadFrame {
     }
   }
 
+  // The frame gets just the coming hits that are before its end, in order.
+  claim if succeeds {
+    every hit in @pen.hits {
+      old @beam.now <= hit.time < until and (old self).coming_hit(hit.number) == hit
+    }
+  }
+
+  claim if succeeds {
+    every number: Int {
+      if (old self).coming_hit(number) is some(hit) and hit.time < until { @pen.hits.has(hit) }
+    }
+  }
+
+  // The others are still coming, just as they were. So where a frame ends changes no hit.
+  claim if succeeds {
+    every number: Int {
+      coming = (old self).coming_hit(number)
+      @coming_hit(number) == if coming is some(hit) and hit.time >= until { coming } else { none }
+    }
+  }
+
+  // No command gets a second hit, or one after a later command's, wherever the pen goes.
+  claim @pen.view == old @pen.view and @pen.first_unseen >= old @pen.first_unseen
+  claim if succeeds {
+    every hit in @pen.hits { old @pen.first_unseen <= hit.number < @pen.first_unseen }
+  }
+
   if until <= @beam.now { fail :not_later }
 
   waiting = @beam.queue.size
@@ -211,6 +256,13 @@ export fn Display.advance(edit self, until: Int) -> Report fails BadFrame {
   @pen.watch(@beam, until)
   @screen.fade(frame)
   for trace in @beam.advance(until) { @screen.expose(trace, frame) }
+
+  prove every number: Int {
+    coming = (old self).coming_hit(number)
+    @coming_hit(number) == if coming is some(hit) and hit.time >= until { coming } else { none }
+  } by {
+    @pen.later_hit_keeps(@beam, old @pen, old @beam, number)
+  }
 
   pending = @beam.queue.size
   Report { finished: waiting - pending, pending, lag, is_behind }
@@ -273,20 +325,50 @@ export fn Display.read_pixels(self, edit image: [u32], stride: Int) fails BadBuf
 // any grid point, and its radius is in grid units. It sees a command while the beam's center is
 // lit, on the screen, and in that circle or on its rim. A refused call changes nothing.
 export fn Display.hold_pen(edit self, x: i32, y: i32, radius: Int) fails BadPen {
+  claim fails == (radius < 1)
+  claim if fails { identical(self, old self) }
+  claim if succeeds {
+    @pen.view is some(view) and view.center == Point { x, y } and view.radius == radius
+  }
+
+  claim @differs_only_in_view_from(old self)
+
   if radius < 1 { fail :radius }
   @pen.hold(Point { x, y }, radius)
 }
 
 // Lifts the pen, so that it sees nothing from the end of the last frame on.
-export fn Display.lift_pen(edit self) { @pen.lift() }
+export fn Display.lift_pen(edit self) {
+  claim @pen.view is none and every number: Int { @coming_hit(number) is none }
+  claim @differs_only_in_view_from(old self)
+
+  @pen.lift()
+}
+
+spec fn Display.differs_only_in_view_from(self, other: Display) -> Bool {
+  identical(@beam, other.beam)
+    and identical(@screen, other.screen)
+    and @pen.corner == other.pen.corner
+    and @pen.hits == other.pen.hits
+    and @pen.first_unseen == other.pen.first_unseen
+}
 
 // How many hits the last frame had, from its start up to but not including its end. A command has
 // one hit at most, even if it spans frames.
-export fn Display.hit_count(self) -> Int { @pen.hits.size }
+export fn Display.hit_count(self) -> Int {
+  claim result == @pen.hits.size
+
+  @pen.hits.size
+}
 
 // Writes the last frame's hits in order, and leaves the rest of the buffer alone. They stay the
 // same until the next frame.
 export fn Display.read_hits(self, edit hits: [Hit]) fails BadBuffer {
+  claim fails == (hits.size < @pen.hits.size)
+  claim every i, hit in hits {
+    hit == if succeeds and i < @pen.hits.size { @pen.hits[i] } else { (old hits)[i] }
+  }
+
   if hits.size < @pen.hits.size { fail :too_small }
   for i, hit in @pen.hits { hits[i] = hit }
 }
@@ -294,4 +376,13 @@ export fn Display.read_hits(self, edit hits: [Hit]) fails BadBuffer {
 // The first hit that's still to come from the command with this number or a later one, if the pen
 // stays as it is. Any number is allowed. It only looks at commands from that one on, so asking
 // about the newest is quick however many are waiting.
-export fn Display.next_hit(self, number: Int) -> Hit? { @pen.next_hit(@beam, number) }
+export fn Display.next_hit(self, number: Int) -> Hit? {
+  claim if result is some(hit) { hit.number >= number and @coming_hit(hit.number) == hit }
+  claim every other: Int {
+    if other >= number and @coming_hit(other) is not none {
+      result is some(hit) and hit.number <= other
+    }
+  }
+
+  @pen.next_hit(@beam, number)
+}

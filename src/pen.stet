@@ -122,3 +122,40 @@ pub fn Pen.coming_hit(self, beam: Beam, number: Int) -> Hit? {
   seen = try view.first_sighting(try stroke.glide(), beam.now)
   Hit { number, time: seen.time, x: seen.place.x, y: seen.place.y }
 }
+
+// After a frame, a command has the same hit to come as before, unless its time was in that frame.
+pub proof fn Pen.later_hit_keeps(self, beam: Beam, old_pen: Pen, old_beam: Beam, number: Int) {
+  spec done = beam.finished_count - old_beam.finished_count
+
+  require @view == old_pen.view, old_beam.now <= beam.now
+  require 0 <= done <= old_beam.queue.size and beam.queue.items() == old_beam.queue.items()[done..]
+  require every i in 0..done { old_beam.queue[i].end <= beam.now }
+  require @first_unseen
+    == if @hits.last() is some(hit) { hit.number + 1 } else { old_pen.first_unseen }
+  require every hit in @hits {
+    hit.time < beam.now and old_pen.coming_hit(old_beam, hit.number) == hit
+  }
+
+  require if old_pen.coming_hit(old_beam, number) is some(hit) and hit.time < beam.now {
+    @hits.has(hit)
+  }
+
+  spec coming = old_pen.coming_hit(old_beam, number)
+  claim @coming_hit(beam, number)
+    == if coming is some(hit) and hit.time >= beam.now { coming } else { none }
+
+  at = number - old_beam.finished_count
+  if not 0 <= at < old_beam.queue.size { return }
+
+  stroke = old_beam.queue[at]
+  prove if at >= done { beam.queue[at - done] == stroke }
+  prove @first_unseen >= old_pen.first_unseen
+  if coming is some(hit) {
+    precedes_the_rest(old_beam.queue.items(), at)
+    prove (hit.time >= beam.now) == (number >= @first_unseen)
+  }
+
+  if @view is some(view) and stroke.glide() is some(glide) {
+    view.sighting_keeps(glide, old_beam.now, beam.now)
+  }
+}
