@@ -107,12 +107,26 @@ pub fn Pen.next_hit(self, beam: Beam, number: Int) -> Hit? {
 
 // The hit that a command has still to give, if the pen stays as it is.
 pub fn Pen.coming_hit(self, beam: Beam, number: Int) -> Hit? {
+  spec at = number - beam.finished_count
   claim if result is some(hit) {
-    at = number - beam.finished_count
     hit.number == number
       and number >= @first_unseen
       and 0 <= at < beam.queue.size
       and max(beam.now, beam.queue[at].start) <= hit.time < beam.queue[at].end
+  }
+
+  // A command that hasn't had its hit has one coming just if its lit part will be in view.
+  claim if @view is some(view)
+      and number >= @first_unseen
+      and 0 <= at < beam.queue.size
+      and beam.queue[at].glide() is some(glide) {
+    if result is some(hit) {
+      view.first_sees_at(glide, beam.now, hit.time)
+    } else {
+      view.never_sees(glide, beam.now)
+    }
+  } else {
+    result is none
   }
 
   if number < max(@first_unseen, beam.finished_count) { return none }

@@ -1,6 +1,8 @@
 // When and where a lit beam passes through a pen's view. A line may just graze the rim, billions of
 // units from its ends and years from its start, so this is all worked out in whole numbers.
 
+part proofs/sight
+
 import ./stroke { Glide }
 import ./travel { Nanoseconds, Point }
 
@@ -28,13 +30,67 @@ type Digit = Int where -base <= it <= base
 // No two grid points are this far apart, so a wider pen sees no more.
 const widest_radius = 1 << 33
 
+// Any share of a glide, however fine.
+spec data Fraction { part: Int, whole: Int } where whole >= 1
+
+// The number that's this far from `from` to `to`, times `whole`.
+spec fn Fraction.mix(self, from: Int, to: Int) -> Int { from * @whole + (to - from) * @part }
+
+spec fn Fraction.is_in_range(self, from: Int, to: Int, highest: Int) -> Bool {
+  0 <= @part <= @whole and 0 <= @mix(from, to) <= highest * @whole
+}
+
+spec fn Fraction.is_before_time(self, glide: Glide, time: Int) -> Bool {
+  @mix(glide.start, glide.end) < time * @whole
+}
+
+spec fn View.is_on_screen(self, glide: Glide, at: Fraction) -> Bool {
+  at.is_in_range(glide.from.x, glide.to.x, @corner.x)
+    and at.is_in_range(glide.from.y, glide.to.y, @corner.y)
+}
+
+// It's above 0 just if the beam is outside the circle.
+spec fn View.excess(self, glide: Glide, at: Fraction) -> Int {
+  across = at.mix(glide.from.x, glide.to.x) - @center.x * at.whole
+  up = at.mix(glide.from.y, glide.to.y) - @center.y * at.whole
+  across * across + up * up - (@radius * at.whole) * (@radius * at.whole)
+}
+
+spec fn View.sees(self, glide: Glide, at: Fraction) -> Bool {
+  at.part < at.whole and @is_on_screen(glide, at) and @excess(glide, at) <= 0
+}
+
+// From `now` on, nothing is seen before `time`, and something is before the next nanosecond.
+pub spec fn View.first_sees_at(self, glide: Glide, now: Int, time: Int) -> Bool {
+  every at: Fraction {
+    if @sees_from(glide, now, at) { not at.is_before_time(glide, time) }
+  }
+    and any at: Fraction {
+      @sees_from(glide, now, at) and at.is_before_time(glide, time + 1)
+    }
+}
+
+pub spec fn View.never_sees(self, glide: Glide, now: Int) -> Bool {
+  every at: Fraction { not @sees_from(glide, now, at) }
+}
+
+spec fn View.sees_from(self, glide: Glide, now: Int, at: Fraction) -> Bool {
+  @sees(glide, at) and not at.is_before_time(glide, now)
+}
+
 // The first moment, from `now` on, at which the glide is in view.
 pub fn View.first_sighting(self, glide: Glide, now: Nanoseconds) -> Sighting? {
   claim never panics
   claim terminates
   claim if result is some(seen) { max(now, glide.start) <= seen.time < glide.end }
+  claim if result is some(seen) {
+    @first_sees_at(glide, now, seen.time)
+  } else {
+    @never_sees(glide, now)
+  }
 
   pass = try @pass(glide)
+  proof times_are_steps(glide, now)
   if now <= pass.first.time { return pass.first }
   if now > pass.last_time { return none }
 
@@ -56,19 +112,39 @@ fn View.pass(self, glide: Glide) -> Pass? {
     glide.start <= pass.first.time < glide.end and pass.last_time < glide.end
   }
 
+  claim every at: Fraction {
+    if @sees(glide, at) {
+      result is some(pass)
+        and not at.is_before_time(glide, pass.first.time)
+        and at.is_before_time(glide, pass.last_time + 1)
+    }
+  }
+
+  claim if result is some(pass) {
+    any at: Fraction {
+      @sees(glide, at) and at.is_before_time(glide, pass.first.time + 1)
+    }
+  }
+
+  claim if result is some(pass) {
+    every time in pass.first.time + 1..pass.last_time + 1 { @sees(glide, fraction_at(glide, time)) }
+  }
+
   (enters, leaves) = try @part_on_screen(glide)
   nearest = @closest_approach(glide, enters, leaves)
-  if @compare_with_rim(glide, nearest) > 0 { return none }
+  spec course = Course { enters: enters.exact(), nearest: nearest.exact(), leaves: leaves.exact() }
+  if @compare_with_rim(glide, nearest) > 0 {
+    proof @is_missed(glide, course)
+    return none
+  }
 
-  // The beam stops shining at the glide's end, so it's too late to come into view then.
   duration = glide.end - glide.start
   first = @steps_to_view(glide, enters, nearest, duration)
-  if first == duration { return none }
+  last = @steps_to_leave(glide, nearest, leaves, duration)
+  proof @steps_give_times(glide, course, Steps { count: duration, first, last })
 
-  // Past its closest approach, it only gets farther from the center.
-  last = last_step(nearest.floor(duration), leaves.floor(duration), step => {
-    @compare_with_rim(glide, Way { part: step, whole: duration }) <= 0
-  })
+  // The beam stops shining at the glide's end, so it's too late to come into view then.
+  if first == duration { return none }
 
   place = nearest_point(glide, steps => @steps_to_view(glide, enters, nearest, steps))
   Pass {
@@ -80,6 +156,8 @@ fn View.pass(self, glide: Glide) -> Pass? {
 // Where the glide comes onto the screen, and where it leaves or ends.
 fn View.part_on_screen(self, glide: Glide) -> (Way, Way)? {
   claim if result is some((enters, leaves)) { enters.whole < 1 << 32 and leaves.whole < 1 << 32 }
+  claim if result is some((enters, leaves)) { enters.exact().is_at_most(leaves.exact()) }
+  claim every at: Fraction { @is_on_screen(glide, at) == at.is_within(result) }
 
   (enters_x, leaves_x) = try part_in_range(glide.from.x, glide.to.x, @corner.x)
   (enters_y, leaves_y) = try part_in_range(glide.from.y, glide.to.y, @corner.y)
@@ -90,6 +168,8 @@ fn View.part_on_screen(self, glide: Glide) -> (Way, Way)? {
 
 // The part of a trip in which one coordinate is from 0 to `highest`.
 fn part_in_range(from: i32, to: i32, highest: i32) -> (Way, Way)? {
+  claim every at: Fraction { at.is_in_range(from, to, highest) == at.is_within(result) }
+
   (low, high) = (max(min(from, to), 0), min(max(from, to), highest))
   if low > high { return none }
   if from == to {
@@ -106,12 +186,22 @@ fn part_in_range(from: i32, to: i32, highest: i32) -> (Way, Way)? {
 fn View.closest_approach(self, glide: Glide, enters: Way, leaves: Way) -> Way {
   require enters.whole < 1 << 32, leaves.whole < 1 << 32
 
+  claim if enters.exact().is_at_most(leaves.exact()) {
+    @turns_at(glide, enters.exact(), result.exact(), leaves.exact())
+  }
+
   if glide.from == glide.to { return enters }
 
   (across, up) = (i128(glide.to.x) - glide.from.x, i128(glide.to.y) - glide.from.y)
   part = (i128(@center.x) - glide.from.x) * across + (i128(@center.y) - glide.from.y) * up
   whole = across * across + up * up
   way = Way { part: part.clamp(0, whole), whole }
+  prove @drift(glide, enters.exact()) == whole * enters.part - part * enters.whole
+  prove @drift(glide, leaves.exact()) == whole * leaves.part - part * leaves.whole
+  prove @drift(glide, way.exact()) == whole * (way.part - part)
+  proof scaling_keeps_order(part, way.part, whole)
+  proof scaling_keeps_order(part, way.part, enters.whole)
+  proof scaling_keeps_order(part, way.part, leaves.whole)
   if way.is_before(enters) { enters } else if leaves.is_before(way) { leaves } else { way }
 }
 
@@ -121,18 +211,44 @@ fn View.steps_to_view(self, glide: Glide, enters: Way, nearest: Way, steps: Int)
   require steps >= 0
 
   claim 0 <= result <= steps
+  claim if steps >= 1 and enters.exact().is_at_most(nearest.exact()) {
+    @is_first_step(glide, enters.exact(), nearest.exact(), steps, result)
+  }
 
+  proof floors_keep_order(enters.exact(), nearest.exact(), steps)
   last_step(enters.floor(steps), nearest.floor(steps), step => {
     @compare_with_rim(glide, Way { part: step, whole: steps }) >= 0
   })
 }
 
+// How many it has completed when it's last in view. Past `nearest`, it gets no closer.
+fn View.steps_to_leave(self, glide: Glide, nearest: Way, leaves: Way, steps: Int) -> Int {
+  require steps >= 0
+
+  claim 0 <= result <= steps
+  claim if steps >= 1 and nearest.exact().is_at_most(leaves.exact()) {
+    @is_last_step(glide, nearest.exact(), leaves.exact(), steps, result)
+  }
+
+  proof floors_keep_order(nearest.exact(), leaves.exact(), steps)
+  last_step(nearest.floor(steps), leaves.floor(steps), step => {
+    @compare_with_rim(glide, Way { part: step, whole: steps }) <= 0
+  })
+}
+
 // Returns -1 if the beam is inside the circle, 0 if it's on the rim, and 1 if it's outside.
 fn View.compare_with_rim(self, glide: Glide, way: Way) -> Int {
+  spec outside = @excess(glide, way.exact())
+  claim result == if outside < 0 { -1 } else if outside == 0 { 0 } else { 1 }
+
   (from, to) = (glide.from, glide.to)
   across = (i128(from.x) - @center.x) * way.whole + (i128(to.x) - from.x) * way.part
   up = (i128(from.y) - @center.y) * way.whole + (i128(to.y) - from.y) * way.part
-  compare_length(across, up, min(@radius, widest_radius) * way.whole)
+  reach = min(@radius, widest_radius) * way.whole
+  proof @widest_is_enough(glide, way.exact())
+  prove if @radius <= widest_radius { outside == across * across + up * up - reach * reach }
+  prove if @radius > widest_radius { across * across + up * up < reach * reach }
+  compare_length(across, up, reach)
 }
 
 // The sign of across² + up² - reach². The squares can outgrow an i128, so this is long
@@ -163,6 +279,8 @@ fn last_step(low: Int, high: Int, passes: fn(Int) -> Bool) -> Int {
   var found = low, limit = high
   while found < limit {
     invariant low <= found <= max(low, limit) and limit <= high
+    invariant found == low or passes(found)
+    invariant limit == high or not passes(limit + 1)
     decreases limit - found
 
     middle = limit - (limit - found) / 2
@@ -196,7 +314,7 @@ fn Way.is_before(self, other: Way) -> Bool {
 fn Way.floor(self, steps: Int) -> Int {
   require steps >= 0
 
-  claim 0 <= result <= steps and result * @whole <= @part * steps < (result + 1) * @whole
+  claim 0 <= result <= steps and result == @exact().floor(steps)
 
   Int(@part.mul_div(steps, @whole, :floor) else panic("a way is no longer than its glide"))
 }
