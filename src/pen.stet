@@ -58,16 +58,6 @@ pub fn Pen.watch(edit self, beam: Beam, until: Nanoseconds) {
   var hits = List<Hit>()
   if @view is not none {
     for at, stroke in beam.queue {
-      invariant every j in 0..hits.size {
-        every i in 0..j { hits[i].number < hits[j].number }
-      }
-
-      invariant every hit in hits {
-        hit.number < beam.finished_count + at
-          and hit.time < until
-          and @coming_hit(beam, hit.number) == hit
-      }
-
       invariant every number in beam.finished_count..beam.finished_count + at {
         if @coming_hit(beam, number) is some(hit) and hit.time < until { hits.has(hit) }
       }

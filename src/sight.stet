@@ -197,7 +197,6 @@ fn View.closest_approach(self, glide: Glide, enters: Way, leaves: Way) -> Way {
   whole = across * across + up * up
   way = Way { part: part.clamp(0, whole), whole }
   prove @drift(glide, enters.exact()) == whole * enters.part - part * enters.whole
-  prove @drift(glide, leaves.exact()) == whole * leaves.part - part * leaves.whole
   prove @drift(glide, way.exact()) == whole * (way.part - part)
   proof scaling_keeps_order(part, way.part, whole)
   proof scaling_keeps_order(part, way.part, enters.whole)

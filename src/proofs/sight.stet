@@ -16,10 +16,6 @@ proof fn in_order(a: Fraction, b: Fraction, c: Fraction) {
   claim if a.is_at_most(b) and b.is_at_most(c) {
     a.is_at_most(c) and if c.is_at_most(a) { b.is_at_most(a) and c.is_at_most(b) }
   }
-
-  scaling_keeps_order(a.part * b.whole, b.part * a.whole, c.whole)
-  scaling_keeps_order(b.part * c.whole, c.part * b.whole, a.whole)
-  scaling_keeps_order(a.part * c.whole, c.part * a.whole, b.whole)
 }
 
 // It's below 0 while the beam gets closer to the center, and above 0 while it gets farther away.
@@ -112,10 +108,6 @@ spec fn Fraction.floor(self, steps: Int) -> Int {
 
 proof fn floors_keep_order(a: Fraction, b: Fraction, steps: Int) {
   claim if steps >= 1 and a.is_at_most(b) { a.floor(steps) <= b.floor(steps) }
-
-  if steps >= 1 {
-    in_order(Fraction { part: a.floor(steps), whole: steps }, a, b)
-  }
 }
 
 proof fn View.drift_grows(self, glide: Glide, a: Fraction, b: Fraction) {
@@ -228,10 +220,6 @@ proof fn square_outgrows(n: Int, excess: Int, drift: Int, length: Int) {
   require excess < 0, length >= 0, n > 2 * drift.abs() + length
 
   claim excess * (n * n) - 2 * drift * n + length <= 0
-
-  scaling_keeps_order(excess, -1, n * n)
-  scaling_keeps_order(length - 2 * drift, n, n)
-  scaling_keeps_order(1, n, length)
 }
 
 // A beam that's inside the circle, and was already on the screen, was in view a moment earlier.
@@ -245,12 +233,8 @@ proof fn View.was_in_view(self, glide: Glide, course: Course, at: Fraction) {
   earlier = Fraction { part: n * at.part - 1, whole: n * at.whole }
   @stays_inside(glide, at, n)
   scaling_keeps_order(course.enters.part * at.whole, at.part * course.enters.whole, n)
-  prove course.enters.is_at_most(earlier) and not at.is_at_most(earlier)
   in_order(earlier, at, course.leaves)
-  in_order(course.enters, at, course.leaves)
   prove @is_on_screen(glide, at) and @is_on_screen(glide, earlier)
-  scaling_keeps_order(at.part, at.whole, n)
-  prove @sees(glide, earlier)
 }
 
 // Whatever is seen is between the first step that's found and the one after the last.
@@ -260,9 +244,7 @@ proof fn View.is_seen_within_steps(self, glide: Glide, course: Course, steps: St
   claim steps.at(steps.first).is_at_most(at) and not steps.at(steps.last + 1).is_at_most(at)
 
   (first, gone) = (steps.at(steps.first), steps.at(steps.last + 1))
-  in_order(first, course.enters, at)
   @approaches(glide, course, at, first)
-  in_order(gone, at, course.leaves)
   @recedes(glide, course, gone, at)
 }
 
@@ -280,8 +262,7 @@ proof fn View.is_seen_in_first_step(self, glide: Glide, course: Course, steps: S
     in_order(next, course.nearest, course.leaves)
     @was_in_view(glide, course, next)
   } else {
-    scaling_keeps_order(steps.first + 1, steps.count, course.nearest.whole)
-    scaling_keeps_order(course.nearest.part, course.nearest.whole, steps.count)
+    // The closest approach is itself within this step.
     prove @sees(glide, course.nearest)
   }
 }
@@ -294,14 +275,10 @@ proof fn View.is_seen_at_step(self, glide: Glide, course: Course, steps: Steps, 
   claim @sees(glide, steps.at(step))
 
   (next, at, last) = (steps.at(steps.first + 1), steps.at(step), steps.at(steps.last))
-  scaling_keeps_order(steps.first + 1, step, steps.count)
-  scaling_keeps_order(step, steps.last, steps.count)
   if at.is_at_most(course.nearest) {
-    in_order(next, at, course.nearest)
     in_order(next, course.nearest, course.leaves)
     @approaches(glide, course, next, at)
   } else {
-    in_order(at, last, course.nearest)
     in_order(course.enters, course.nearest, at)
     in_order(course.enters, at, last)
     @recedes(glide, course, at, last)
@@ -341,8 +318,6 @@ proof fn View.steps_give_times(self, glide: Glide, course: Course, steps: Steps)
     }
   } by {
     @is_seen_within_steps(glide, course, steps, at)
-    scaling_keeps_order(at.part, at.whole, steps.count)
-    scaling_keeps_order(steps.first, steps.count, at.whole)
   }
 
   claim if first < glide.end {
