@@ -143,6 +143,10 @@ Your frame rate doesn't change how much light you see, and nor does cutting a do
 - An overload isn't reported as caught up. If two pictures that you've submitted each have one `due` and take longer than a refresh, and the second is due within a refresh of the first one's end, every frame is behind from when the first is late until the second ends.
 - `free_at` is when the last command in the queue will end, or the end of the last frame if that's later. So it's never in the past.
 - `read_light` and `read_pixels` refuse a buffer just if the image doesn't fit it, or its rows would overlap. They write every pixel in its place, and nothing else. Each color of a pixel's light is the sum of both glows' shares. Turning it into sRGB is only tested.
+- A command has a hit coming just if the pen is held, the command hasn't had one, and its lit beam will be on the screen and in the circle. The hit's time is the first such moment from the end of the last frame on, rounded down. That's for any coordinates, radius, times and speeds, and working it out never overflows. Which grid point a hit gives is only tested.
+- A frame gets just the coming hits whose times are in it, in order, and the others stay as they were. So a still pen's hits don't depend on where frames end. No command gets a second hit, wherever the pen goes.
+- `next_hit` gives the first coming hit from that number on. Submitting more commands doesn't change it, and nor does a frame that ends before it. So it's the one that you get, unless you change the pen.
+- Holding or lifting the pen changes neither the beam, the screen nor the last frame's hits, and all that's proved above about frames holds wherever the pen is. A radius is refused just if it's below 1. `read_hits` refuses a buffer just if the hits don't fit, and writes nothing but them.
 - A display has the image size, the speeds and the refresh period that you gave it, and no call changes any of its settings.
 
 These are about calls that return, and don't rule out the failures at run time that are described below.
@@ -154,6 +158,8 @@ These are about calls that return, and don't rule out the failures at run time t
 - That every stroke's light adds up: for each of 3,000 dashes, from on time to years late, and for 3 million strokes together.
 - That every pixel of a 1920 × 1200 image is lit and fades.
 - That a narrow spot keeps its total light.
+- That a hit's grid point is the nearest to the beam. Whole hits are compared with an exact model, on small grids and at extreme sizes, beside a display with no pen whose images and reports have to be the same (tests/pen_model.tests).
+- That a frame can have a million hits, and that asking about the newest command is as quick with a million waiting as with ten (hosts/c/tests.c).
 - Which settings are accepted, and which are refused.
 - The C interface and the demo (test/hosts.sh), and that the released header lists its claims as proved (test/header.sh).
 
