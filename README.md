@@ -104,8 +104,8 @@ int32_t y = floor((settings.image_height - (row + 0.5)) * settings.grid_height /
 | Image | Beam, in grid units a second | One frame of 1/60 s has taken |
 |-|-|-|
 | 1024 × 1024 (the default) | 1 million (the default) | 8 to 35 ms |
-| 1024 × 1024 | 5 million | 26 to 61 ms |
-| 2160 × 2160 | 1 million | 28 to 105 ms |
+| 1024 × 1024 | 5 million | 26 to 74 ms |
+| 2160 × 2160 | 1 million | 28 to 121 ms |
 
 So measure your own machine, a few times over:
 
@@ -115,7 +115,7 @@ So measure your own machine, a few times over:
 
 It prints the time of a frame for each size and speed, and the first two lines are for the defaults, with long lines and with short ones. If a frame takes too long, ask for a smaller image and scale it up, as you'll have to for a 4K window. A display takes 32 bytes for each pixel.
 
-A lifted pen adds nothing that could be measured. A held one has added about 50 ns for each command that it misses, and up to 2 µs for each hit. `next_hit` takes that for each command from the one that you name up to its answer, however many are waiting before it.
+A lifted pen adds nothing that could be measured. A held one has added about 50 to 100 ns for each command that it misses, and up to 2 µs for each hit. `next_hit` takes that for each command from the one that you name up to its answer, however many are waiting before it.
 
 ## How exact the light is
 
