@@ -1,10 +1,13 @@
 # Notes
 
+## Open question
+Should a change of speeds also reach the commands that are already waiting? The ticket only speaks of a new picture. Today it doesn't reach them, since that would move a hit that was told ahead (rule 10), and sparing just those under the pen would let the pen change their timing (rule 11). So a player that lets a long backlog build up sees the change only once that's drawn. To have it sooner, rule 10 would need an exception, and a slower speed would need a refusal for a queue that then outlasts the clock.
+
 ## Rules that must always hold
 1. My commands are drawn in the order that I gave them, each exactly once, even when one spans several frames.
 2. A beam that's switched off leaves no light.
 3. A picture that's too complex for one refresh takes longer and flickers, and loses none of its lines.
-4. The beam never jumps, never beats its speed limit and never starts a command before it's due.
+4. The beam never jumps, never beats its speed limit and never starts a command before it's due. A command's limit is the one that I had set when I submitted it.
 5. I'm told when drawing has fallen behind, and only then: never unless a command was late in that frame, or less than two refresh periods before it began. A command is late once it has been unfinished for more than one refresh period after it was due.
 6. My frame rate doesn't change how much light I see: each image is the average over its frame.
 7. While each of my pictures has one `due`, takes longer than a refresh, and is due no more than a refresh after the last one ended, I'm never told that drawing has caught up.
@@ -12,6 +15,8 @@
 9. My pen reports each command that passes under it, lit and on the screen, once and in order, and nothing else. While I hold it still, my frame rate doesn't change its hits.
 10. A hit that I'm told of ahead is just the one that I then get, unless I change the pen first.
 11. The pen never changes an image, a command's timing or a report of falling behind.
+12. After I change the speeds, a new picture takes the time, and adds the light, that it would on a display that was made with them.
+13. A change of speeds that's refused, or that's to the speeds that I already have, changes nothing.
 
 ## Other rules
 - The grid's origin is at the bottom left, where the beam starts. Images run from the top left.
@@ -29,7 +34,9 @@
 - `brightness` is that of a line that's drawn at full speed once in each refresh. So changing the drawing speed, the refresh period or the spot's width changes the beam's power, and with it the brightness of dots.
 - A spot that's narrower than about 1.4 pixels is widened to that, and keeps its total light.
 - A glow that has faded below a light of 1e-12 may be dropped, so that the screen gets back to true black.
-- Settings are fixed for the life of a display. A player scales the image when its window changes size.
+- Settings other than the two speeds are fixed for the life of a display. A player scales the image when its window changes size.
+- New speeds are refused just if a new display would refuse them, along with this one's other settings, and for the same reason.
+- A command keeps the time and the light of the speeds at which it was submitted, whether it's partly drawn, waiting or not yet due.
 - The pen follows the beam's exact, steady path over a command's rounded-up time, and not the hops in which a line is drawn. A line with no length shines in place for its duration, and the pen sees it as it would a dot.
 - A hit comes when its command is really drawn. One that's submitted after its time has passed can't start before the end of the last frame, so rule 9's hits are the same at any frame rate only if the commands start at the same times.
 - A command that has had its hit gets no other, even if the pen is lifted and put back while it's still being drawn.
