@@ -67,7 +67,7 @@ export fn Display.new(settings: Settings) -> Display fails BadSetting {
     result.beam.refresh_period == settings.refresh_period
       and result.beam.speeds.draw == settings.draw_speed
       and result.beam.speeds.move == settings.move_speed
-      and result.screen.draw_speed == settings.draw_speed
+      and identical(result.screen.settings, settings)
   }
 
   claim if succeeds {

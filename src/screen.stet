@@ -1,12 +1,11 @@
 // The phosphor behind each pixel: the beam charges it, and it gives off light as it fades.
 
-import math { tau }
 import ./axis { Axis }
 import ./beam { Trace }
 import ./glow { fading, fading_of_pulse }
-import ./settings { BadSetting, Glow, Settings }
+import ./settings { Settings }
 import ./stroke { Glide }
-import ./travel { Nanoseconds, Speed, exact_travel_time, nanoseconds_per_second }
+import ./travel { Nanoseconds, exact_travel_time }
 
 // For each glow, a pixel has the average light that it showed in the latest frame, and the charge
 // that it kept for later ones. A charge is light times nanoseconds. It's an array so that one
@@ -21,12 +20,6 @@ const slow_charge = 3
 // A smaller charge is dropped. It couldn't be seen even if it all came out in one nanosecond, and
 // would otherwise fade into the subnormal floats, which many processors are slow at.
 const least_charge = 1e-12
-
-// A pixel's light is no more than its charge, so this keeps it within the F32 that a player reads.
-const most_charge = 1e36
-
-// A Gaussian's width at half of its peak, in standard deviations.
-const deviations_per_width = 2.354820045
 
 // A line is drawn as a row of spots, which are between these many standard deviations apart.
 const widest_spacing = 0.6
@@ -46,11 +39,7 @@ pub data Light { red: F32, green: F32, blue: F32 }
 pub type Screen {
   pub readonly across: Axis,
   pub readonly up: Axis,
-  pub readonly draw_speed: Speed,
-  fast: Glow,
-  slow: Glow,
-  // The charge that the beam delivers in a nanosecond, at full intensity.
-  power: F64,
+  pub readonly settings: Settings,
   // How long a slow beam should stay on each spot, in nanoseconds.
   dwell: F64,
   // Row by row, from the top.
@@ -61,46 +50,24 @@ pub type Screen {
 pub spec fn Screen.has_settings_of(self, other: Screen) -> Bool {
   identical(@across, other.across)
     and identical(@up, other.up)
-    and @draw_speed == other.draw_speed
-    and identical(@fast, other.fast)
-    and identical(@slow, other.slow)
-    and identical(@power, other.power)
+    and identical(@settings, other.settings)
     and identical(@dwell, other.dwell)
 }
 
-pub fn Screen.new(settings: Settings) -> Screen fails BadSetting {
+pub fn Screen.new(settings: Settings) -> Screen {
   require settings.fault() is none
 
-  deviation = settings.spot_width / deviations_per_width
-  across = Axis.new(settings.grid_width, settings.image_width, deviation)
-  up = Axis.new(settings.grid_height, settings.image_height, deviation)
-
-  // In one refresh, the beam has to light a line of this length and width to `brightness`.
-  length = F64(settings.draw_speed) * F64(settings.refresh_period) / F64(nanoseconds_per_second)
-  width = deviation * tau.sqrt()
-  power = settings.brightness * length * width * across.pixels_per_unit * up.pixels_per_unit
-  if not power * F64(max(settings.fast.decay, settings.slow.decay)) <= most_charge {
-    fail :too_bright
-  }
-
+  across = Axis.new(settings.grid_width, settings.image_width, settings.spot_deviation())
+  up = Axis.new(settings.grid_height, settings.image_height, settings.spot_deviation())
   cells = List.filled(across.pixels * up.pixels, [0.0; 4])
   dwell = F64(min(settings.refresh_period, longest_refresh)) / spots_per_refresh
-  Screen {
-    across,
-    up,
-    draw_speed: settings.draw_speed,
-    fast: settings.fast,
-    slow: settings.slow,
-    power,
-    dwell,
-    cells,
-  }
+  Screen { across, up, settings, dwell, cells }
 }
 
 // Begins a frame with the light that earlier frames left behind.
 pub simd fn Screen.fade(edit self, frame: Frame) {
   time = F64(frame.end - frame.start)
-  (fast, slow) = (fading(@fast.decay, time), fading(@slow.decay, time))
+  (fast, slow) = (fading(@settings.fast.decay, time), fading(@settings.slow.decay, time))
   shares = [fast.shown / time, slow.shown / time, fast.kept, slow.kept]
 
   for edit cell in @cells {
@@ -162,9 +129,9 @@ fn Screen.draw(edit self, glide: Glide, start: Nanoseconds, end: Nanoseconds, fr
   if first >= last { return }
 
   // A line's time was rounded up to a nanosecond, so it's dimmed to give its exact time's light.
-  shortest = exact_travel_time(glide.from, glide.to, @draw_speed)
+  shortest = exact_travel_time(glide.from, glide.to, @settings.draw_speed)
   dimming = max(shortest, F64(glide.command.duration)) / F64(glide.end - glide.start)
-  power = @power * F64(glide.command.intensity) / 255.0 * dimming
+  power = @settings.power_at(@settings.draw_speed) * F64(glide.command.intensity) / 255.0 * dimming
   for spot in spot_number(first)..spot_number(last) {
     leaves_at = min(F64(spot + 1) * time_per_spot, last_time)
     duration = leaves_at - max(F64(spot) * time_per_spot, first_time)
@@ -190,8 +157,8 @@ fn spot_number(whole: F64) -> Int {
 fn Screen.pulse(self, power: F64, duration: F64, time_left: F64, frame: Frame) -> Cell {
   charge = power * duration
   light = charge / F64(frame.end - frame.start)
-  fast = fading_of_pulse(@fast.decay, duration, time_left)
-  slow = fading_of_pulse(@slow.decay, duration, time_left)
+  fast = fading_of_pulse(@settings.fast.decay, duration, time_left)
+  slow = fading_of_pulse(@settings.slow.decay, duration, time_left)
   [light * fast.shown, light * slow.shown, charge * fast.kept, charge * slow.kept]
 }
 
@@ -211,15 +178,15 @@ simd fn Screen.stamp(edit self, x: F64, y: F64, pulse: Cell) {
 
 // The average light of a pixel in the latest frame. Pixels are counted row by row, from the top.
 pub inline fn Screen.light(self, pixel: Int) -> Light {
-  claim identical(result.red, @mix(pixel, @fast.red, @slow.red))
-  claim identical(result.green, @mix(pixel, @fast.green, @slow.green))
-  claim identical(result.blue, @mix(pixel, @fast.blue, @slow.blue))
+  claim identical(result.red, @mix(pixel, @settings.fast.red, @settings.slow.red))
+  claim identical(result.green, @mix(pixel, @settings.fast.green, @settings.slow.green))
+  claim identical(result.blue, @mix(pixel, @settings.fast.blue, @settings.slow.blue))
 
   (fast, slow) = (F32(@cells[pixel][fast_light]), F32(@cells[pixel][slow_light]))
   Light {
-    red: fast * @fast.red + slow * @slow.red,
-    green: fast * @fast.green + slow * @slow.green,
-    blue: fast * @fast.blue + slow * @slow.blue,
+    red: fast * @settings.fast.red + slow * @settings.slow.red,
+    green: fast * @settings.fast.green + slow * @settings.slow.green,
+    blue: fast * @settings.fast.blue + slow * @settings.slow.blue,
   }
 }
 

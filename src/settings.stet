@@ -1,8 +1,17 @@
 // What a player says about the display that it wants.
 
+import math { tau }
+import ./travel { nanoseconds_per_second }
+
 // The most pixels along one side of the image, which is as much as a GPU's texture usually holds.
 // An image of this size both ways takes 8 GiB.
 export const max_image_side = 16_384
+
+// A pixel's light is no more than its charge, so this keeps it within the F32 that a player reads.
+const most_charge = 1e36
+
+// A Gaussian's width at half of its peak, in standard deviations.
+const deviations_per_width = 2.354820045
 
 // One of the two kinds of light that the phosphor gives off.
 pub data Glow {
@@ -69,10 +78,26 @@ pub fn Settings.fault(self) -> BadSetting? {
   if @refresh_period < 1 { return :refresh_period }
   if not 0.0 < @spot_width <= F64(min(@grid_width, @grid_height)) { return :spot_width }
   if not @brightness >= 0.0 { return :brightness }
-  @fast.fault() else @slow.fault()
+  if (@fast.fault() else @slow.fault()) is some(fault) { return fault }
+
+  charge = @power_at(@draw_speed) * F64(max(@fast.decay, @slow.decay))
+  if charge <= most_charge { none } else { :too_bright }
 }
 
 fn Glow.fault(self) -> BadSetting? {
   if @decay < 1 { return :decay }
   if [@red, @green, @blue].all(level => 0.0 <= level <= 1.0) { none } else { :color }
+}
+
+// The spot's standard deviation, in grid units.
+pub fn Settings.spot_deviation(self) -> F64 { @spot_width / deviations_per_width }
+
+// The charge that a beam with this drawing speed delivers in a nanosecond, at full intensity.
+pub fn Settings.power_at(self, draw_speed: Int) -> F64 {
+  // In one refresh, the beam has to light a line of this length and width to `brightness`.
+  length = F64(draw_speed) * F64(@refresh_period) / F64(nanoseconds_per_second)
+  width = @spot_deviation() * tau.sqrt()
+  columns_per_unit = F64(@image_width) / F64(@grid_width)
+  rows_per_unit = F64(@image_height) / F64(@grid_height)
+  @brightness * length * width * columns_per_unit * rows_per_unit
 }
