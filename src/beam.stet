@@ -44,7 +44,7 @@ pub type Beam {
   // The beam does one thing at a time, and never jumps.
   claim every i in 1..@queue.size { precedes(@queue[i - 1], @queue[i]) }
   claim every i in 1..@queue.size { @queue[i].from == @queue[i - 1].command.target() }
-  claim every stroke in @queue { stroke.end >= @now and stroke.is_paced(@speeds) }
+  claim every stroke in @queue { stroke.end >= @now and stroke.is_paced() }
   claim every stroke in @finished { stroke.end <= @now }
   claim @finished_count == @finished.size
   claim if @queue.size == 0 { @newest.end <= @now } else { @newest == @queue[@queue.size - 1] }
@@ -77,7 +77,7 @@ pub spec fn follows(next: Stroke, previous: Stroke, now: Int) -> Bool {
 // The beam begins as if it had just been moved to the origin.
 pub fn Beam.new(speeds: Speeds, refresh_period: Nanoseconds) -> Beam {
   command = Command { due: 0, action: :move, x: 0, y: 0 }
-  newest = Stroke { command, from: command.target(), start: 0, arrival: 0, end: 0 }
+  newest = Stroke { command, speeds, from: command.target(), start: 0, arrival: 0, end: 0 }
   Beam {
     speeds,
     refresh_period,
@@ -142,6 +142,7 @@ pub fn Beam.submit(edit self, commands: [Command]) fails BadCommand {
     every i, command in commands { @queue[waiting + i].command == command }
   }
 
+  claim every i in waiting..@queue.size { @queue[i].speeds == @speeds }
   claim every i in waiting..@queue.size {
     follows(@queue[i], if i == waiting { old @newest } else { @queue[i - 1] }, @now)
   }
@@ -159,7 +160,8 @@ pub fn Beam.submit(edit self, commands: [Command]) fails BadCommand {
 spec fn Beam.is_plan_for(self, strokes: [Stroke], commands: [Command]) -> Bool {
   strokes.size == commands.size and every j, stroke in strokes {
     stroke.command == commands[j]
-      and stroke.is_paced(@speeds)
+      and stroke.speeds == @speeds
+      and stroke.is_paced()
       and follows(stroke, if j == 0 { @newest } else { strokes[j - 1] }, @now)
   }
 }

@@ -30,6 +30,8 @@ pub data Speeds { draw: Speed, move: Speed }
 // from `from` to the command's target, and it stays there until `end`.
 pub data Stroke {
   command: Command,
+  // The beam's speeds when the command was submitted, which settle both its time and its light.
+  speeds: Speeds,
   from: Point,
   start: Nanoseconds,
   arrival: Nanoseconds,
@@ -83,9 +85,9 @@ fn Speeds.limit(self, action: Action) -> Speed {
   }
 }
 
-// Whether the stroke takes as long as the speed limit and its command call for, and no longer.
-pub spec fn Stroke.is_paced(self, speeds: Speeds) -> Bool {
-  limit = if @command.action is :line { speeds.draw } else { speeds.move }
+// Whether the stroke takes as long as its speed limit and its command call for, and no longer.
+pub spec fn Stroke.is_paced(self) -> Bool {
+  limit = if @command.action is :line { @speeds.draw } else { @speeds.move }
   stay = if @command.action is :dot { @command.duration } else { 0 }
   can_travel(@from, @command.target(), limit, @arrival - @start)
     and @end - @arrival == stay
@@ -117,7 +119,7 @@ pub fn plan(command: Command, from: Point, free_at: Nanoseconds, speeds: Speeds)
     stroke.command == command and stroke.from == from and stroke.start == max(command.due, free_at)
   }
 
-  claim if result is some(stroke) { stroke.is_paced(speeds) }
+  claim if result is some(stroke) { stroke.speeds == speeds and stroke.is_paced() }
   claim (result is none) == command.outlasts_clock(from, free_at, speeds)
 
   shortest = travel_time(from, command.target(), speeds.limit(command.action))
@@ -129,5 +131,5 @@ pub fn plan(command: Command, from: Point, free_at: Nanoseconds, speeds: Speeds)
   start = max(command.due, free_at)
   arrival = try start.checked_add(trip)
   end = try arrival.checked_add(stay)
-  Stroke { command, from, start, arrival, end }
+  Stroke { command, speeds, from, start, arrival, end }
 }
