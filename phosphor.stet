@@ -9,8 +9,8 @@ import ./src/stroke { Command, Speeds }
 import ./src/tone
 import ./src/travel { Point }
 
-// Settings are fixed for the life of a display: its beam, screen and pen each keep their own, and
-// only a new display gets new ones.
+// Settings other than the speeds are fixed for the life of a display: its beam, screen and pen each
+// keep their own, and only a new display gets new ones.
 claim never uses Beam.new except [Display.new]
 claim never uses Screen.new except [Display.new]
 claim never uses Pen.new except [Display.new]
@@ -94,6 +94,15 @@ export fn Display.new(settings: Settings) -> Display fails BadSetting {
     screen: Screen.new(settings),
     pen: Pen.new(Point { x: settings.grid_width - 1, y: settings.grid_height - 1 }),
   }
+}
+
+// Sets both speeds for the commands that are submitted from now on. Those that were submitted
+// earlier keep their time and their light. Speeds are refused just as a new display would refuse
+// them, along with this one's other settings. A refused call changes nothing.
+export fn Display.set_speeds(edit self, draw_speed: Int, move_speed: Int) fails BadSetting {
+  settings = Settings { ..@screen.settings, draw_speed, move_speed }
+  if settings.fault() is some(fault) { fail fault }
+  @beam.set_speeds(Speeds { draw: draw_speed, move: move_speed })
 }
 
 // Queues commands behind those that are waiting. If one is refused, none of them is queued.

@@ -25,6 +25,7 @@ pub spec fn Trace.is_part_of(self, stroke: Stroke, frame_start: Int, frame_end: 
 }
 
 pub type Beam {
+  // Those that the next command will get.
   pub readonly speeds: Speeds,
   // The longest that a command can lag without being late.
   pub readonly refresh_period: Nanoseconds,
@@ -49,9 +50,8 @@ pub type Beam {
   claim @finished_count == @finished.size
   claim if @queue.size == 0 { @newest.end <= @now } else { @newest == @queue[@queue.size - 1] }
   claim is_last_late_end(@last_late_end, @finished, @refresh_period)
-  claim every method {
-    @speeds == old @speeds and @refresh_period == old @refresh_period
-  }
+  claim every method { @refresh_period == old @refresh_period }
+  claim every method except [set_speeds] { @speeds == old @speeds }
   claim every method except [submit] { @newest == old @newest }
   claim every method except [advance] { @finished == old @finished }
 
@@ -89,6 +89,9 @@ pub fn Beam.new(speeds: Speeds, refresh_period: Nanoseconds) -> Beam {
     last_late_end: none,
   }
 }
+
+// The queue isn't timed again, since the player may have been told when its hits will come.
+pub fn Beam.set_speeds(edit self, speeds: Speeds) { @speeds = speeds }
 
 // The earliest that another command could start.
 pub fn Beam.free_at(self) -> Nanoseconds {

@@ -1,0 +1,145 @@
+// Changing the beam's speeds, in cases that were worked out by hand.
+
+import ../phosphor { Display, Report }
+import ../src/beam { BadCommand }
+import ../src/pen { Hit }
+import ../src/screen { Light }
+import ../src/settings { Settings }
+import ../src/stroke { Command }
+import ./helpers { last_hits, whole_image }
+
+const millisecond = 1_000_000
+const defaults = Settings {}
+
+fn move(x: i32, y: i32, due: Int = 0) -> Command { Command { due, action: :move, x, y } }
+fn line(x: i32, y: i32, due: Int = 0) -> Command { Command { due, action: :line, x, y } }
+
+const the_stroke: List<Command> = [move(100, 100), line(900, 100)]
+const the_dot: List<Command> = [Command { due: 0, action: :dot, x: 500, y: 500, duration: 1000 }]
+
+// At the default speeds.
+const stroke_hit = Hit { number: 1, time: 425_356, x: 490, y: 100 }
+
+fn sweeps(due: Int) -> List<Command> {
+  List.filled_by(40, i => line(if i % 2 == 0 { 1000 } else { 0 }, 0, due))
+}
+
+// Runs a frame, and returns its image.
+fn frame(edit display: Display, until: Int) -> List<Light> {
+  _ = display.advance(until)
+  whole_image(display, defaults)
+}
+
+fn long_exposure(take display: Display, drawing: [Command]) -> List<Light> {
+  display.submit(drawing)
+  frame(edit display, 10_000 * millisecond)
+}
+
+fn total_light(image: [Light]) -> F64 {
+  image.sum(light => F64(light.red) + F64(light.green) + F64(light.blue))
+}
+
+test "a new command is timed, and seen by the pen, at the new speeds" {
+  var display = Display.new(defaults)
+  display.set_speeds(2_000_000, 8_000_000)
+  display.hold_pen(500, 100, 10)
+  display.submit(the_stroke)
+  expect display.free_at() == 417_678
+  _ = display.advance(millisecond)
+  expect last_hits(display) == [Hit { ..stroke_hit, time: 212_678 }]
+}
+
+test "the last frame stays, and the clock, the pen and the numbers carry on" {
+  var display = Display.new(defaults)
+  display.hold_pen(500, 100, 10)
+  display.submit(the_stroke)
+  image = frame(edit display, millisecond)
+  display.set_speeds(500_000, 1_000_000)
+  expect whole_image(display, defaults) == image
+  expect last_hits(display) == [stroke_hit]
+
+  display.submit([line(100, 100, due: millisecond), move(100, 400, due: millisecond)])
+  expect display.free_at() == 2_900_000
+  _ = display.advance(3 * millisecond)
+  expect last_hits(display) == [Hit { number: 2, time: 1_780_000, x: 510, y: 100 }]
+}
+
+test "the glow fades as if there had been no change" {
+  var display = Display.new(defaults)
+  display.submit(the_stroke)
+  _ = display.advance(millisecond)
+  var unchanged = copy display
+  display.set_speeds(4_000_000, 4_000_000)
+  expect frame(edit display, 17 * millisecond) == frame(edit unchanged, 17 * millisecond)
+}
+
+test "a faster beam keeps up with a picture that was behind" {
+  var display = Display.new(defaults)
+  display.submit(sweeps(0))
+  expect display.advance(100 * millisecond)
+    == Report { finished: 40, pending: 0, lag: 40 * millisecond, is_behind: true }
+  _ = display.advance(200 * millisecond)
+
+  display.set_speeds(4_000_000, 4_000_000)
+  display.submit(sweeps(200 * millisecond))
+  expect display.advance(300 * millisecond)
+    == Report { finished: 40, pending: 0, lag: 10 * millisecond, is_behind: false }
+}
+
+test "at four times the speed, a line gives the same light, and a dot four times as much" {
+  (drawing, gain) = each((the_stroke, 1.0), (the_dot, 4.0))
+  var display = Display.new(defaults)
+  display.set_speeds(4_000_000, 4_000_000)
+  image = long_exposure(display, drawing)
+
+  made_fast = Display.new(Settings { draw_speed: 4_000_000, move_speed: 4_000_000 })
+  expect image == long_exposure(made_fast, drawing)
+
+  usual = long_exposure(Display.new(defaults), drawing)
+  expect (total_light(image) / total_light(usual)).is_near(gain, 1e-6)
+}
+
+test "a line takes its duration, unless the new speed needs longer" {
+  (draw_speed, end) = each((4_000_000, 5 * millisecond), (100_000, 8 * millisecond))
+  var display = Display.new(defaults)
+  display.set_speeds(draw_speed, 4_000_000)
+  display.submit([Command { ..line(800, 0), duration: 5 * millisecond }])
+  expect display.free_at() == end
+}
+
+test "a refusal names its reason, and changes neither speed" {
+  var display = Display.new(Settings { brightness: 1e15 })
+  expect display.set_speeds(0, 8_000_000) fails :speed
+  expect display.set_speeds(2_000_000, -1) fails :speed
+  expect display.set_speeds(Int.max_value(), 8_000_000) fails :too_bright
+  expect display.set_speeds(Int.max_value(), 0) fails :speed
+  display.submit(the_stroke)
+  expect display.free_at() == 835_356
+}
+
+test "commands that were already submitted keep their time, their light and their hit" {
+  var display = Display.new(defaults)
+  display.hold_pen(500, 100, 10)
+  display.submit(the_stroke + the_dot)
+  _ = display.advance(200_000)  // The line is partly drawn.
+  expect display.next_hit(0) == stroke_hit
+
+  var unchanged = copy display
+  speed = each(1, Int.max_value())
+  display.set_speeds(speed, speed)
+  expect display.free_at() == unchanged.free_at()
+  expect frame(edit display, millisecond) == frame(edit unchanged, millisecond)
+  expect last_hits(display) == [stroke_hit]
+}
+
+test "a slower beam is accepted with a queue that reaches the end of the clock" {
+  due = Int.max_value() - millisecond
+  var display = Display.new(defaults)
+  display.submit([line(999, 0, due)])
+  display.set_speeds(1, 1)
+  expect display.submit([line(1000, 0, due)]) fails BadCommand { reason: :past_end_of_clock, .. }
+
+  display.set_speeds(defaults.draw_speed, defaults.move_speed)
+  display.submit([line(1000, 0, due)])
+  expect display.free_at() == Int.max_value()
+}
