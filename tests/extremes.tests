@@ -1,14 +1,14 @@
 // A panic would end the player's process, so whatever C can pass has to be drawn or refused.
 
 import ../phosphor { Display }
-import ../src/settings { Glow, Settings }
+import ../src/settings { BadSetting, Glow, Settings }
 import ../src/stroke { Command }
 import ./helpers { black, small }
 
 type Side = Int where 1 <= it <= 12
 type Positive = Int where it >= 1
 type GridSide = i32 where it >= 1
-type Call = submit(Command) | advance(Int)
+type Call = submit(Command) | advance(Int) | set_speeds(Int, Int)
 
 data Tube {
   image: (Side, Side),
@@ -49,10 +49,38 @@ test "light stays finite and never negative, on any display" (tube: Tube, calls:
       // These may be refused, and the display has to carry on.
       :submit(command) => display.submit([command]) catch _ {}
       :advance(until) => _ = display.advance(until) catch :not_later {}
+      :set_speeds(draw, move) => display.set_speeds(draw, move) catch _ {}
     }
 
     expect has_sound_light(display, tube.image.0 * tube.image.1)
   }
+}
+
+fn refusal(call: fn() fails BadSetting) -> BadSetting? {
+  call() catch fault { return fault }
+  none
+}
+
+test "speeds are refused just as a new display refuses them" (tube: Tube, speeds: (Int, Int)) {
+  var display = Display.new(tube.settings()) catch :too_bright { return }
+  wanted = Settings { ..tube.settings(), draw_speed: speeds.0, move_speed: speeds.1 }
+  expect refusal(() => display.set_speeds(speeds.0, speeds.1))
+    == refusal(() => { _ = Display.new(wanted) })
+}
+
+test "light stays finite as a dot is plotted at ever higher speeds, up to the highest allowed" {
+  var display = Display.new(Settings { ..small, image_width: 1, image_height: 1, brightness: 1e30 })
+  var speed = 1
+  while refusal(() => display.set_speeds(speed, speed)) is none {
+    display.submit([Command { due: 0, action: :dot, x: 16, y: 12, duration: 10_000 }])
+    _ = display.advance(display.free_at() - 1)
+    _ = display.advance(display.free_at())
+    expect has_sound_light(display, 1)
+    speed *= 2
+  }
+
+  expect speed > small.draw_speed
+  expect display.set_speeds(speed, speed) fails :too_bright
 }
 
 test "the longest and slowest line is drawn at the highest magnification" {

@@ -24,7 +24,12 @@ fn stroke(lines: Size, slope: Int = 0, duration: Int = 0) -> List<Command> {
 fn first_second(draw_speed: Int, commands: [Command]) -> F64 {
   var display = Display.new(Settings { ..square, draw_speed })
   display.submit(commands)
-  _ = display.advance(second)
+  frame_light(edit display, second)
+}
+
+// Runs a frame on the square display, and adds up its image.
+fn frame_light(edit display: Display, until: Int) -> F64 {
+  _ = display.advance(until)
   whole_image(display, square).sum(light => F64(light.red + light.green + light.blue))
 }
 
@@ -90,6 +95,19 @@ test "a straight stroke gives the light of its length, however it's cut, at any 
   length = F64(2 * reach) * F64(across).hypot(F64(up))
   speed = any_speed(edit rng)
   expect light_in_units(edit rng, speed, commands).is_near(length, 1e-6 * length)
+}
+
+test "a straight stroke gives the light of its length, with a new speed for each line" (seed: u64) {
+  var rng = random.new(seed), display = Display.new(square)
+  for command in stroke(1 + rng.below(40)) {
+    display.set_speeds(any_speed(edit rng), any_speed(edit rng))
+    display.submit([command])
+  }
+
+  var steady = Display.new(square)
+  steady.submit(stroke(1))
+  faded = display.free_at() + 10 * second
+  expect (frame_light(edit display, faded) / frame_light(edit steady, faded)).is_near(1.0, 1e-6)
 }
 
 test "a line gives the light of its exact time or its duration, and a dot of its duration" (

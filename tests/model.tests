@@ -1,11 +1,12 @@
 // Generated drawings, against a plain simulation and against themselves at other frame rates.
 
 import math { tau }
+import random
 import ../phosphor { Display }
 import ../src/settings { Glow, Settings }
 import ../src/stroke { Action, Command }
-import ../src/travel { Nanoseconds, Speed }
-import ./helpers { Photo, height, photograph, small, whole_image, width }
+import ../src/travel { nanoseconds_per_second }
+import ./helpers { Photo, any_size, height, photograph, small, whole_image, width }
 
 // The library drops a glow once it has faded below this, so that the screen gets back to black.
 const faintest = 1e-12
@@ -13,14 +14,31 @@ const faintest = 1e-12
 // This reaches past each edge of the small display.
 type Coordinate = Int where -8 <= it <= 40
 
-data Step { wait: u8, action: Action, x: Coordinate, y: Coordinate, intensity: u8, duration: u8 }
+// The nanoseconds that it takes to draw a unit, or to move one. The small display begins as usual.
+table Pace | draw: Int | move: Int {
+  quick    | 5         | 1
+  usual    | 10        | 2
+  slow     | 20        | 4
+}
+
+data Step {
+  // A change of the drawing and moving speeds, just before this command is submitted.
+  change: (Pace, Pace)?,
+  wait: u8,
+  action: Action,
+  x: Coordinate,
+  y: Coordinate,
+  intensity: u8,
+  duration: u8,
+}
+
 type Drawing = List<Step> where it.size <= 8
 type FrameLength = Int where 1 <= it <= 600
 type Frames = List<FrameLength> where 1 <= it.size <= 5
 
 fn commands_for(drawing: Drawing) -> List<Command> {
   var commands = List<Command>(), due = 0
-  for Step { wait, action, x, y, intensity, duration } in drawing {
+  for Step { wait, action, x, y, intensity, duration, .. } in drawing {
     due += wait
     commands.push(Command { due, action, x: i32(x), y: i32(y), intensity, duration })
   }
@@ -28,31 +46,50 @@ fn commands_for(drawing: Drawing) -> List<Command> {
   commands
 }
 
+// The commands between one change of speeds and the next go in one batch.
+fn submit_drawing(edit display: Display, drawing: Drawing) {
+  commands = commands_for(drawing)
+  var submitted = 0
+  for i, step in drawing {
+    (lit, dark) = step.change else continue
+    display.submit(commands[submitted..i])
+    display.set_speeds(nanoseconds_per_second / lit.draw, nanoseconds_per_second / dark.move)
+    submitted = i
+  }
+
+  display.submit(commands[submitted..])
+}
+
 // Where the beam is during one nanosecond, and how strong.
 data Tick { x: F64 = 0.0, y: F64 = 0.0, intensity: F64 = 0.0 }
 
 // Lists each nanosecond of the drawing, and the time at which each command is finished.
-fn plain_path(commands: [Command]) -> (List<Tick>, List<Int>) {
+fn plain_path(drawing: Drawing) -> (List<Tick>, List<Int>) {
   var ticks = List<Tick>(), ends = List<Int>(), x = 0.0, y = 0.0
-  for command in commands {
+  var lit = Pace.usual, dark = Pace.usual
+  for i, command in commands_for(drawing) {
+    if drawing[i].change is some(change) { (lit, dark) = change }
+
+    // A faster beam is stronger, so that a line at full speed gives the same light.
+    power = F64(command.intensity) * F64(Pace.usual.draw) / F64(lit.draw)
     while ticks.size < command.due { ticks.push(Tick {}) }
 
     (across, up) = (F64(command.x) - x, F64(command.y) - y)
-    time_per_unit = if command.action is :line { 10.0 } else { 2.0 }
+    time_per_unit = F64(if command.action is :line { lit.draw } else { dark.move })
     var time = if command.action is :dot { 0 } else { command.duration }
     exact_time = max(F64(time), (across * across + up * up).sqrt() * time_per_unit)
     while F64(time) < exact_time { time += 1 }
 
     for tick in 0..time {
       way = (F64(tick) + 0.5) / F64(time)
-      strength = if command.action is :line { F64(command.intensity) } else { 0.0 }
+      strength = if command.action is :line { power } else { 0.0 }
       intensity = strength * exact_time / F64(time)
       ticks.push(Tick { x: x + way * across, y: y + way * up, intensity })
     }
 
     (x, y) = (F64(command.x), F64(command.y))
     if command.action is :dot {
-      ticks.grow_by(command.duration, Tick { x, y, intensity: F64(command.intensity) })
+      ticks.grow_by(command.duration, Tick { x, y, intensity: power })
     }
 
     ends.push(ticks.size)
@@ -91,9 +128,9 @@ fn plain_light(
 
 test "reports agree with a simulation of each nanosecond" (drawing: Drawing, frames: Frames) {
   commands = commands_for(drawing)
-  (_, ends) = plain_path(commands)
+  (_, ends) = plain_path(drawing)
   var display = Display.new(Settings { ..small, refresh_period: 200 }), now = 0
-  display.submit(commands)
+  submit_drawing(edit display, drawing)
 
   for length in frames {
     until = now + length
@@ -117,10 +154,9 @@ test "reports agree with a simulation of each nanosecond" (drawing: Drawing, fra
 // the middle of a line, and allows for the fringe of a bright line that passes near a dim one.
 test "images agree with a simulation of each nanosecond" (drawing: Drawing) {
   set_time_limit(120s)
-  commands = commands_for(drawing)
-  (ticks, _) = plain_path(commands)
+  (ticks, _) = plain_path(drawing)
   var display = Display.new(small), now = 0
-  display.submit(commands)
+  submit_drawing(edit display, drawing)
 
   lit = ticks.filter(tick => tick.intensity > 0.0)
   for until in [ticks.size + 20, ticks.size + 120] {
@@ -142,7 +178,7 @@ test "images agree with a simulation of each nanosecond" (drawing: Drawing) {
 
 test "several short frames average out to one long one" (drawing: Drawing, frames: Frames) {
   var whole = Display.new(small)
-  whole.submit(commands_for(drawing))
+  submit_drawing(edit whole, drawing)
   var split = copy whole, now = 0, sums = List.filled(width * height, (F32(0), F32(0)))
 
   for length in frames {
@@ -155,6 +191,43 @@ test "several short frames average out to one long one" (drawing: Drawing, frame
   for i, light in photograph(edit whole, now).pixels {
     expect light.red.is_near(sums[i].0 / F32(now), 1e-5 * light.red + F32(faintest))
     expect light.green.is_near(sums[i].1 / F32(now), 1e-5 * light.green + F32(faintest))
+  }
+}
+
+test "after a change, a picture takes the time and adds the light that it would on a new display" (
+  earlier: Drawing,
+  picture: Drawing,
+  now: FrameLength,
+  seed: u64,
+) {
+  var rng = random.new(seed)
+  draw_speed = any_size(edit rng, 1, Int.max_value())
+  move_speed = any_size(edit rng, 1, Int.max_value())
+
+  // The earlier drawing may still be going on. It leaves the beam where a new one starts.
+  var changed = Display.new(small)
+  submit_drawing(edit changed, earlier)
+  changed.submit([Command { due: changed.free_at(), action: :move, x: 0, y: 0 }])
+  _ = changed.advance(now)
+  var unchanged = copy changed, made = Display.new(Settings { ..small, draw_speed, move_speed })
+  changed.set_speeds(draw_speed, move_speed)
+
+  start = unchanged.free_at()
+  commands = commands_for(picture).map(command => Command { ..command, due: start + command.due })
+  changed.submit(commands)
+  made.submit(commands)
+  _ = made.advance(now)
+  expect changed.free_at() == max(start, made.free_at())
+
+  end = changed.free_at()
+  for until in [start + 1 + rng.below(end - start + 1), end + 100] {
+    (before, added) = (photograph(edit unchanged, until), photograph(edit made, until))
+    for i, light in photograph(edit changed, until).pixels {
+      red = before.pixels[i].red + added.pixels[i].red
+      green = before.pixels[i].green + added.pixels[i].green
+      expect light.red.is_near(red, 1e-6 * light.red + F32(faintest))
+      expect light.green.is_near(green, 1e-6 * light.green + F32(faintest))
+    }
   }
 }
 

@@ -127,6 +127,12 @@ fn Session.hold(edit self, pen: Circle?) {
   if pen is some(it) { @display.hold_pen(it.x, it.y, it.radius) } else { @display.lift_pen() }
 }
 
+// The model's paths stay as they are, so the hits that were coming have to.
+fn Session.set_speeds(edit self, draw_speed: Int, move_speed: Int) {
+  @display.set_speeds(draw_speed, move_speed)
+  @penless.set_speeds(draw_speed, move_speed)
+}
+
 // Checks every answer that can be asked for ahead, and then one frame.
 fn Session.advance(edit self, until: Int) {
   var hits = List<Hit>()
@@ -162,6 +168,8 @@ fn any_action(edit rng: Rng) -> Action {
 // This reaches past each edge of a small grid, where ties and tangents are common.
 fn nearby(edit rng: Rng) -> i32 { i32(rng.below(15) - 4) }
 
+fn small_speed(edit rng: Rng) -> Int { any_size(edit rng, 100_000_000, 20_000_000_000) }
+
 fn small_session(edit rng: Rng) -> Session {
   Session.new(Settings {
     image_width: 3,
@@ -169,7 +177,7 @@ fn small_session(edit rng: Rng) -> Session {
     grid_width: i32(1 + rng.below(9)),
     grid_height: i32(1 + rng.below(7)),
     spot_width: 1.0,
-    draw_speed: any_size(edit rng, 100_000_000, 20_000_000_000),
+    draw_speed: small_speed(edit rng),
     move_speed: 2_000_000_000,
     refresh_period: 30,
   })
@@ -196,6 +204,10 @@ test "a moving pen agrees with the model, and changes nothing else" (seed: u64) 
   for _ in 0..5 {
     var session = small_session(edit rng)
     for _ in 0..60 {
+      if rng.below(10) == 0 {
+        session.set_speeds(small_speed(edit rng), small_speed(edit rng))
+      }
+
       match rng.below(12) {
         0..=2 => session.submit(small_command(edit rng, session.now + rng.below(30) - 20))
         3..=5 => session.hold(small_pen(edit rng))
