@@ -244,6 +244,64 @@ static void test_asking_about_the_newest_is_as_quick_with_a_million_waiting(void
   CHECK(time_to_ask_about_newest(1000000) < 5 * time_to_ask_about_newest(10));
 }
 
+static void set_speeds(phosphor_Display *display, int64_t draw_speed, int64_t move_speed) {
+  phosphor_NothingOrBadSetting set = phosphor_Display_set_speeds(display, draw_speed, move_speed);
+  CHECK(set.kind == phosphor_NothingOrBadSetting_ok);
+}
+
+// Runs a second of pictures that take 40 ms at the default speeds, and holds the machine for each.
+// Returns how many frames of its second half were behind.
+static int frames_behind(phosphor_Display *display, int second, int64_t *due) {
+  int64_t refresh = phosphor_default_settings().refresh_period;
+  int behind = 0;
+  for (int frame = 1; frame <= 60; frame++) {
+    int64_t until = (60 * second + frame) * refresh;
+    while (*due < until) {
+      phosphor_Command picture[40];
+      for (int i = 0; i < 40; i++) {
+        picture[i] = (phosphor_Command){
+            .due = *due, .action = phosphor_Action_line, .x = i % 2 ? 0 : 1000, .intensity = 255};
+      }
+      phosphor_CommandSlice batch = {picture, 40};
+      CHECK(phosphor_Display_submit(display, batch).kind == phosphor_NothingOrBadCommand_ok);
+      int64_t free_at = phosphor_Display_free_at(display);
+      *due = free_at > *due + refresh ? free_at : *due + refresh;
+    }
+    if (advance(display, until).is_behind && frame > 30) behind++;
+  }
+  return behind;
+}
+
+static void test_a_busy_program_keeps_up_just_while_the_speeds_are_turned_up(void) {
+  phosphor_Display display = new_display();
+  int64_t due = 0;
+  CHECK(frames_behind(&display, 0, &due) == 30);
+  set_speeds(&display, 4000000, 16000000);
+  CHECK(frames_behind(&display, 1, &due) == 0);
+
+  phosphor_NothingOrBadSetting changed = phosphor_Display_set_speeds(&display, 1000000, 0);
+  CHECK(changed.kind == phosphor_NothingOrBadSetting_failed);
+  CHECK(changed.failed == phosphor_BadSetting_speed);
+  CHECK(frames_behind(&display, 2, &due) == 0);
+
+  set_speeds(&display, 1000000, 4000000);
+  CHECK(frames_behind(&display, 3, &due) == 30);
+  phosphor_drop_Display(&display);
+}
+
+// A walk along the queue for each change would take about an hour.
+static void test_the_speeds_can_change_a_million_times_with_a_million_waiting(void) {
+  enum { LINES = 1000000 };
+  phosphor_Display display = display_with_sweeps(LINES);
+  for (int speed = 1; speed <= 1000000; speed++) set_speeds(&display, 2 * speed, speed);
+
+  phosphor_HitOrNone hit = phosphor_Display_next_hit(&display, LINES - 1);
+  CHECK(hit.is_some && is_hit_of_sweep(hit.value, LINES - 1));
+  submit(&display, phosphor_Action_line, 40, 0);
+  CHECK(phosphor_Display_free_at(&display) == (int64_t)LINES * 40000 + 20000);
+  phosphor_drop_Display(&display);
+}
+
 // A grid unit is three pixels wide and five high, so a dot has a middle pixel.
 static void test_a_mouse_on_a_dot_gives_its_grid_point(int32_t x, int32_t y) {
   enum { COLUMNS = 3 * WIDTH, ROWS = 5 * HEIGHT };
@@ -280,6 +338,8 @@ int main(void) {
   test_mistakes_are_refused_and_change_nothing();
   test_a_frame_can_have_a_million_hits();
   test_asking_about_the_newest_is_as_quick_with_a_million_waiting();
+  test_a_busy_program_keeps_up_just_while_the_speeds_are_turned_up();
+  test_the_speeds_can_change_a_million_times_with_a_million_waiting();
   test_a_mouse_on_a_dot_gives_its_grid_point(0, 0);
   test_a_mouse_on_a_dot_gives_its_grid_point(WIDTH - 1, HEIGHT - 1);
   puts("The C tests passed.");
