@@ -18,8 +18,8 @@ claim never uses Pen.new except [Display.new]
 // One display, whose clock starts at 0 and counts nanoseconds.
 pub type Display { beam: Beam, screen: Screen, pen: Pen }
 
-// Each method claims this itself, since the C header lists a `claim every method` as not proved
-// even when it is.
+// The methods that keep this claim it themselves, since the C header lists a `claim every method`
+// as not proved even when it is.
 spec fn Display.has_settings_of(self, other: Display) -> Bool {
   @beam.speeds == other.beam.speeds
     and @beam.refresh_period == other.beam.refresh_period
@@ -63,6 +63,9 @@ export fn default_settings() -> Settings { Settings {} }
 
 // Makes a dark display whose beam is switched off, at the origin, and whose pen is lifted.
 export fn Display.new(settings: Settings) -> Display fails BadSetting {
+  claim fails == (settings.fault() is not none)
+  claim if fails reason { settings.fault() == reason }
+
   claim if succeeds {
     result.beam.refresh_period == settings.refresh_period
       and result.beam.speeds.draw == settings.draw_speed
@@ -100,6 +103,26 @@ export fn Display.new(settings: Settings) -> Display fails BadSetting {
 // earlier keep their time and their light. Speeds are refused just as a new display would refuse
 // them, along with this one's other settings. A refused call changes nothing.
 export fn Display.set_speeds(edit self, draw_speed: Int, move_speed: Int) fails BadSetting {
+  // A new display claims the same of its settings.
+  spec wanted = Settings { ..old @screen.settings, draw_speed, move_speed }
+  claim fails == (wanted.fault() is not none)
+  claim if fails reason { wanted.fault() == reason }
+
+  claim if succeeds {
+    @beam.speeds.draw == draw_speed and @beam.speeds.move == move_speed
+  }
+
+  claim if fails or (draw_speed == old @beam.speeds.draw and move_speed == old @beam.speeds.move) {
+    identical(self, old self)
+  }
+
+  claim @beam.differs_only_in_speeds_from(old @beam)
+  claim identical(@screen, old @screen) and identical(@pen, old @pen)
+
+  // Nothing that the player has been told ahead becomes untrue.
+  claim @free_at() == (old self).free_at()
+  claim every number: Int { @coming_hit(number) == (old self).coming_hit(number) }
+
   settings = Settings { ..@screen.settings, draw_speed, move_speed }
   if settings.fault() is some(fault) { fail fault }
   @beam.set_speeds(Speeds { draw: draw_speed, move: move_speed })
@@ -122,6 +145,8 @@ export fn Display.submit(edit self, commands: [Command]) fails BadCommand {
     @beam.queue.size == waiting + commands.size
       and every i, command in commands { @beam.queue[waiting + i].command == command }
   }
+
+  claim every i in waiting..@beam.queue.size { @beam.queue[i].speeds == @beam.speeds }
 
   // A hit that was coming still is, and an earlier command doesn't gain one.
   claim every number: Int {

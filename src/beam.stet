@@ -91,7 +91,15 @@ pub fn Beam.new(speeds: Speeds, refresh_period: Nanoseconds) -> Beam {
 }
 
 // The queue isn't timed again, since the player may have been told when its hits will come.
-pub fn Beam.set_speeds(edit self, speeds: Speeds) { @speeds = speeds }
+pub fn Beam.set_speeds(edit self, speeds: Speeds) {
+  claim @speeds == speeds and @differs_only_in_speeds_from(old self)
+
+  @speeds = speeds
+}
+
+pub spec fn Beam.differs_only_in_speeds_from(self, other: Beam) -> Bool {
+  identical(self, Beam { ..other, speeds: @speeds })
+}
 
 // The earliest that another command could start.
 pub fn Beam.free_at(self) -> Nanoseconds {
