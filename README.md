@@ -57,6 +57,22 @@ The header, dist/c/phosphor.h, describes every setting, field and refusal.
 - **Pacing.** Nothing is dropped, so the queue grows for as long as you outrun the beam. To avoid that, hold your emulated machine until `free_at`, as the demo does.
 - **Threads.** Use a display from one thread at a time. Displays share nothing.
 
+## Change the beam's speeds
+
+Set the drawing and the moving speed together, between frames and as often as you like. In the program above, put this before the commands are submitted:
+
+```c
+// Your slider is at four times the original speeds. To turn it back, pass the original ones.
+phosphor_NothingOrBadSetting changed =
+    phosphor_Display_set_speeds(display, 4 * settings.draw_speed, 4 * settings.move_speed);
+if (changed.kind != phosphor_NothingOrBadSetting_ok) return 1;
+```
+
+- **It applies to the commands that you submit afterward.** Those that you've already submitted keep their time and their light, even if they aren't due yet, so `free_at` and `next_hit` stay true. If you hold your machine until `free_at`, the change shows in its next picture. If you've let a backlog build up, that's drawn at the old speeds first.
+- **Dots get brighter in proportion to the drawing speed.** A line at full speed gives the same total light at any speed, so a faster beam is a stronger one. At four times the drawing speed, a dot gives four times the light, and so does a line that was already slowed by its `duration`. The moving speed doesn't change a command's light.
+- **Speeds are refused as a new display would refuse them,** along with this one's other settings: as `speed` if either is below 1, or else as `too_bright`. Neither speed changes then.
+- **All else carries on:** the clock, the glow, the pen and the commands' numbers. The last frame's image and hits can still be read.
+
 ## Use the light pen
 
 The pen begins lifted. Hold it, move it or lift it between frames, with effect from the end of the last one. It sees a command while the beam's center is lit, on the screen, and in the pen's circle or on its rim. It never sees afterglow, and no line is too fast for it.
@@ -135,7 +151,7 @@ Your frame rate doesn't change how much light you see, and nor does cutting a do
 ## What's proved
 
 - Each accepted command joins the queue once, in order. A batch is refused just if it has a negative time, goes backward or would outlast the clock. The refusal names the first such command and its fault, and changes nothing.
-- The beam does one command at a time. Each starts where the last ended, as soon as it's submitted and due and the beam is free. It takes just as long as the speed limit and its duration call for, rounded up to a nanosecond.
+- The beam does one command at a time. Each starts where the last ended, as soon as it's submitted and due and the beam is free. It takes just as long as its duration and the speed limit at its submission call for, rounded up to a nanosecond.
 - A frame takes from the queue, in order, exactly the part of each command's time that falls inside it. A command that's cut short carries on from the same nanosecond, and leaves the queue only when it's finished.
 - A frame fades the screen once, and then hands each lit part to the code that draws it, once and in order. Nothing else changes the screen, however busy or late the picture is. That fading and drawing give the right light, or any at all, is only tested.
 - A move, a command of intensity 0 or the way to a dot leaves the screen as it was.
@@ -147,7 +163,9 @@ Your frame rate doesn't change how much light you see, and nor does cutting a do
 - A frame gets just the coming hits whose times are in it, in order, and the others stay as they were. So a still pen's hits don't depend on where frames end. No command gets a second hit, wherever the pen goes.
 - `next_hit` gives the first coming hit from that number on. Submitting more commands doesn't change it, and nor does a frame that ends before it. So it's the one that you get, unless you change the pen.
 - Holding or lifting the pen changes neither the beam, the screen nor the last frame's hits, and all that's proved above about frames holds wherever the pen is. A radius is refused just if it's below 1. `read_hits` refuses a buffer just if the hits don't fit, and writes nothing but them.
-- A display has the image size, the speeds and the refresh period that you gave it, and no call changes any of its settings.
+- A display has the image size, the speeds and the refresh period that you gave it, and no call changes any of its settings, except that `set_speeds` sets both speeds to those that you give it.
+- `set_speeds` refuses just what a new display would, for the same reason. A change that's refused, or that's to the speeds that you already have, changes nothing. Any other leaves the clock, the queue, the screen, the pen, `free_at` and every coming hit as they were.
+- A command keeps the speeds at which it was submitted, and the code that draws it is handed that drawing speed.
 
 These are about calls that return, and don't rule out the failures at run time that are described below.
 
@@ -155,6 +173,7 @@ These are about calls that return, and don't rule out the failures at run time t
 
 - The light itself: its place, brightness, fading and flicker, and how the settings give the spot, the beam's power and the glows' colors. Besides the figures above, drawings of several commands, which may leave the screen, are compared with a simulation of each nanosecond. That's on one small display, in frames that end after the drawing does. On that display, any short frames have to average out to one long one.
 - That a line gives the light of its exact time, and a straight stroke the same light however it's cut into lines. Both are tested to a millionth, at drawing speeds from 1 to `INT64_MAX` (tests/fast_lines.tests).
+- That after a change of speeds, a picture adds the light that it would on a display that was made with them, to a millionth, even behind a backlog (tests/model.tests). A straight stroke also keeps its light if the speeds change between its lines.
 - That every stroke's light adds up: for each of 3,000 dashes, from on time to years late, and for 3 million strokes together.
 - That every pixel of a 1920 × 1200 image is lit and fades.
 - That a narrow spot keeps its total light.
