@@ -27,3 +27,23 @@ SPEC.md is silent on these, so the review left the code as it was. The owner has
 3. **Should a huge `draw_speed` be refused?** Each line shines for a whole number of nanoseconds. So lines of one unit are 20% brighter than `brightness` at 3e8 units a second, and `INT64_MAX`, meant as "no limit", makes a line of 40 units 2e8 times too bright. At the default speed it's under 0.1%.
 4. **Does a player need to clear the queue?** One command that's due in an hour has every earlier time refused from then on. To reset or rewind its machine, a player has to make a new display, which starts dark.
 5. **Are hops exact enough?** A line that begins just as a frame ends can be off by 37% of its own light in that frame, since it's up to an eighth of a spot's width out of place. No light is lost. Closer hops would cost time in proportion.
+
+## 2027-01-08: a review after the light pen and changes of speed
+
+**No bug was found.**
+
+### What was tried
+All through C, with the released library.
+- 61,000 displays with random changes of speed, pens, batches and frames, on tiny grids and at the extremes, against an exact model written for this review. Every refusal, report, `free_at`, answer of `next_hit` and all 114,000 hits agreed. A twin with no pen had the same images.
+- 10,000 drawings after a change of speeds, some over a century in. Their images were just those of a display made with those speeds. Their total light, and their light at another frame rate, were right to a millionth.
+- A steady line's `brightness` at speeds up to `INT64_MAX`, and `read_pixels` against the sRGB formula, which it's within a step of.
+- A million frames with a change and a refused batch in each, where memory stayed level, and displays that were handed from thread to thread.
+- Times as the backlog, the speed, the spot or the decay changes. A hit took 3 to 5 µs here, where README.md has seen up to 2.
+- README.md's examples, put together as it says, and the demo.
+
+### For the owner to decide
+None of these breaks a rule. The first two come from NOTES.md's open question.
+1. **Should turning the speed up reach a backlog?** A player submits a picture of 40 ms at every refresh for ten seconds, and then sets both speeds to 4 million. The old flicker goes on for 14 s more, and it's behind for 35 s. After a minute of that, it's 84 s and 210 s. So the slider seems to do nothing, in just the case that it's for, unless the player waits for `free_at`.
+2. **Should turning the speed back up rescue a slow picture?** This one hurts even a player that waits for `free_at`. Set the drawing speed to 1,000, submit 40 lines of 1,000 units, and restore the default a frame later. The beam isn't free until 40 s, or 11 hours if the speed was 1. The only way out is a new display, so for now a slider needs a floor.
+3. **Should a wide spot be this slow?** A frame of 16,000 lines of one unit, with the other settings at their defaults, took 0.04 s with a `spot_width` of 2, 0.5 s at 32, 6 s at 128 and 34 s at 1,024. README.md's section on speed doesn't mention the spot.
+4. **Should `submit` refuse an unknown `action`?** An `action` of 3 aborts the player with "Where at the boundary", as README.md warns. A player that decodes commands from a damaged recording has to check that field itself, though `submit` refuses its bad times.
