@@ -150,24 +150,42 @@ Your frame rate doesn't change how much light you see, and nor does cutting a do
 
 ## What's proved
 
-- Each accepted command joins the queue once, in order. A batch is refused just if it has a negative time, goes backward or would outlast the clock. The refusal names the first such command and its fault, and changes nothing.
-- The beam does one command at a time. Each starts where the last ended, as soon as it's submitted and due and the beam is free. It takes just as long as its duration and the speed limit at its submission call for, rounded up to a nanosecond.
-- A frame takes from the queue, in order, exactly the part of each command's time that falls inside it. A command that's cut short carries on from the same nanosecond, and leaves the queue only when it's finished.
-- A frame fades the screen once, and then hands each lit part to the code that draws it, once and in order. Nothing else changes the screen, however busy or late the picture is. That fading and drawing give the right light, or any at all, is only tested.
-- A move, a command of intensity 0 or the way to a dot leaves the screen as it was.
-- A frame is reported as behind exactly when the rule above says so, for any refresh period. So it's never behind unless a command was late in it, or less than two refresh periods before it began. Its lag, and its counts of finished and pending commands, are exact.
-- An overload isn't reported as caught up. If two pictures that you've submitted each have one `due` and take longer than a refresh, and the second is due within a refresh of the first one's end, every frame is behind from when the first is late until the second ends.
-- `free_at` is when the last command in the queue will end, or the end of the last frame if that's later. So it's never in the past.
-- `read_light` and `read_pixels` refuse a buffer just if the image doesn't fit it, or its rows would overlap. They write every pixel in its place, and nothing else. Each color of a pixel's light is the sum of both glows' shares. Turning it into sRGB is only tested.
-- A command has a hit coming just if the pen is held, the command hasn't had one, and its lit beam will be on the screen and in the circle. The hit's time is the first such moment from the end of the last frame on, rounded down. That's for any coordinates, radius, times and speeds, and working it out never overflows. Which grid point a hit gives is only tested.
-- A frame gets just the coming hits whose times are in it, in order, and the others stay as they were. So a still pen's hits don't depend on where frames end. No command gets a second hit, wherever the pen goes.
-- `next_hit` gives the first coming hit from that number on. Submitting more commands doesn't change it, and nor does a frame that ends before it. So it's the one that you get, unless you change the pen.
-- Holding or lifting the pen changes neither the beam, the screen nor the last frame's hits, and all that's proved above about frames holds wherever the pen is. A radius is refused just if it's below 1. `read_hits` refuses a buffer just if the hits don't fit, and writes nothing but them.
-- A display has the image size, the speeds and the refresh period that you gave it, and no call changes any of its settings, except that `set_speeds` sets both speeds to those that you give it.
-- `set_speeds` refuses just what a new display would, for the same reason. A change that's refused, or that's to the speeds that you already have, changes nothing. Any other leaves the clock, the queue, the screen, the pen, `free_at` and every coming hit as they were.
-- A command keeps the speeds at which it was submitted, and the code that draws it is handed that drawing speed.
+These are about calls that return, and don't rule out the failures at run time that are described below. They say when the beam shines, and for which command. That drawing and fading then give the right light, or any at all, is only tested.
 
-These are about calls that return, and don't rule out the failures at run time that are described below.
+**Commands**
+
+- Each accepted command joins the queue once, in order.
+- A batch is refused just if it has a negative time, goes backward or would outlast the clock. The refusal changes nothing, and names a command and its fault. That it's the first bad command is proved too, except that the proof doesn't rule out an earlier move or line with a negative `duration`.
+- The beam does one command at a time. Each starts where the last ended, as soon as it's submitted and due and the beam is free. It takes just as long as its duration and its speed limit call for, rounded up to a nanosecond.
+- `free_at` is when the last command in the queue will end, or the end of the last frame if that's later. So it's never in the past.
+
+**Frames and images**
+
+- A frame gets exactly the part of each command's time that falls inside it. A command that's cut short carries on from the same nanosecond, and leaves the queue only when it's finished.
+- A frame fades the screen once, and then draws each lit part once, in order. Nothing else changes the screen, however busy or late the picture is.
+- A move, a command of intensity 0 or the way to a dot leaves the screen as it was.
+- `read_light` and `read_pixels` refuse a buffer just if the image doesn't fit it, or its rows would overlap. They write every pixel in its place, and nothing else. A pixel's light is the sum of both glows, each in its own color. Turning it into sRGB is only tested.
+
+**Falling behind**
+
+- A frame is behind just if a command was late in it, or a late one ended less than two refresh periods before it began. Its lag, and its counts of finished and pending commands, are exact.
+- An overload isn't reported as caught up. Say that two pictures each have one `due` and take longer than a refresh, and the second is due within a refresh of the first one's end. Once you've submitted both, every frame is behind from when the first is late until the second ends.
+
+**The pen**
+
+- A command has a hit coming just if the pen is held, the command hasn't had one, and its lit beam will be on the screen and in the circle. The hit's time is the first such moment from the end of the last frame on, rounded down. That holds for any coordinates, radius, times and speeds, with no overflow. Which grid point a hit gives is only tested.
+- A frame gets just the coming hits whose times are in it, in order, and the rest are still to come. So your frame rate doesn't change a still pen's hits, so long as you submit each command before you advance past its `due`.
+- No command gets a second hit, wherever the pen goes.
+- `next_hit` gives the first coming hit from the command that you name or a later one. You then get just that hit, unless you change the pen. An answer of none covers only the commands that you've submitted so far.
+- Holding or lifting the pen changes neither the beam, the screen nor the last frame's hits, and the rules above hold wherever the pen is. A radius is refused just if it's below 1.
+- `read_hits` refuses a buffer just if the hits don't fit, and writes nothing but them.
+
+**Settings and speeds**
+
+- A display has the image size, the speeds and the refresh period that you gave it. No call changes a setting, except that `set_speeds` sets both speeds.
+- `set_speeds` refuses just what a new display would, for the same reason. Which settings those are is only tested.
+- A change that's refused, or that's to the speeds that you already have, changes nothing. Any other leaves the clock, the queue, the screen, the pen, `free_at` and every coming hit as they were.
+- A command is timed and drawn with the speeds that were set when you submitted it.
 
 ## What's only tested
 
