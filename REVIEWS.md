@@ -47,3 +47,30 @@ None of these breaks a rule. The first two come from NOTES.md's open question.
 2. **Should turning the speed back up rescue a slow picture?** This one hurts even a player that waits for `free_at`. Set the drawing speed to 1,000, submit 40 lines of 1,000 units, and restore the default a frame later. The beam isn't free until 40 s, or 11 hours if the speed was 1. The only way out is a new display, so for now a slider needs a floor.
 3. **Should a wide spot be this slow?** A frame of 16,000 lines of one unit, with the other settings at their defaults, took 0.04 s with a `spot_width` of 2, 0.5 s at 32, 6 s at 128 and 34 s at 1,024. README.md's section on speed doesn't mention the spot.
 4. **Should `submit` refuse an unknown `action`?** An `action` of 3 aborts the player with "Where at the boundary", as README.md warns. A player that decodes commands from a damaged recording has to check that field itself, though `submit` refuses its bad times.
+
+## 2027-01-08: a second review, of whole images, other hosts and memory
+
+**No bug was found.** The first question below is the nearest to one.
+
+### What was tried
+All through C, with the released library.
+- 6,100 drawings of up to 14 commands, on and off the screen, on stretched grids, in images of up to 2,000 by 1,200 and in frames that cut them. Every pixel was compared with an integral written for this review. It was within 3% of the frame's brightest pixel, or of a plain line if that's brighter, in all but three. In those, a frame caught just the start or the end of a line, or its coming onto the screen, and the worst was 9%.
+- The same drawings, turned half around, transposed and 285 years later, and 6,000 of them cut out of a larger screen. They agreed to 0.2%, and exactly when transposed or later.
+- What `read_pixels` shows over time, at 30 to 240 frames a second.
+- `phosphor_TRY` with 900 limits on memory, which stopped `new`, `submit` and `advance`, and with an unknown `action`. Each stop was reported, another display carried on, and valgrind found no error or leak.
+- README.md's first example as C99, as C++, with `-ffast-math`, with sanitizers, linked statically, and as a plugin that's loaded three times. The demo's images were the same under valgrind, and two of them were looked at.
+- Frame times with fast decays from 1 µs to 4 ms, which stayed level, and memory after a backlog.
+
+### For the owner to decide
+1. **Should rule 6 hold for `read_pixels` too?** README.md says that the frame rate doesn't change how much light you see. That's so for `read_light`, and it's only tested there. But `read_pixels` is what a window shows, and it eases each frame toward white by itself, so a shorter frame loses more of a flash. The table has the middle of a line that's drawn once in each refresh, turned back into linear light and averaged over six seconds. `read_light` gave the same average at each rate.
+
+   | Settings | 60 Hz | 144 Hz | 240 Hz |
+   |-|-|-|-|
+   | The defaults, in blue | 0.85 | 0.74 | 0.63 |
+   | The defaults, in green | 0.84 | 0.82 | 0.80 |
+   | One green glow with a decay of 40 µs | 0.86 | 0.41 | 0.25 |
+   | The same, with a `brightness` of 0.24 | 0.21 | 0.18 | 0.15 |
+
+   So on a faster monitor the default picture is greener, and a short glow has under a third of its light. It isn't counted as a bug, since NOTES.md gives the easing as a rule, and no monitor can outshine its white. The last row never reaches white, though. If this is wanted, rule 6 and README.md should say that they mean `read_light`.
+2. **Should a backlog's memory be given back?** With the default settings, submit 10 million short lines one at a time, and advance until they're drawn. The process goes from 35 MB to 1,500 MB, and still has that ten seconds of frames later. Only dropping the display frees it. One of those calls of `submit` also took 0.4 s. README.md says that the queue grows, but not that its memory stays.
+3. **Should README.md say to scale `spot_width` with the grid?** It's in grid units, and a spot that's narrower than 1.4 pixels is widened and so dimmed, as NOTES.md says. With a finer grid, speeds to match and the other defaults, the middle of a line has 29% of its `brightness` on a grid of 4,096, and 1.6% on one of 65,536. The header's comments on those settings give no warning of it.
