@@ -12,6 +12,9 @@ compile() {
 compile tests
 dist/tests
 
+compile damaged
+dist/damaged
+
 compile player
 snapshots=$(mktemp -d)
 trap 'rm -r "$snapshots"' EXIT
