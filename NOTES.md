@@ -17,6 +17,7 @@ Should a change of speeds also reach the commands that are already waiting? The 
 11. The pen never changes an image, a command's timing or a report of falling behind.
 12. After I change the speeds, a new picture takes the time, and adds the light, that it would on a display that was made with them.
 13. A change of speeds that's refused, or that's to the speeds that I already have, changes nothing.
+14. No value in a command ends my player, and a refused batch changes nothing. The refusal names the first bad command, and its action before any other fault.
 
 ## Other rules
 - The grid's origin is at the bottom left, where the beam starts. Images run from the top left.
@@ -25,6 +26,7 @@ Should a change of speeds also reach the commands that are already waiting? The 
 - A line is drawn in short hops, for speed. That's exact enough, so long as it's within README.md's table.
 - A slow beam isn't seen to hop: it moves on at least 100 times in a refresh and 6,000 times a second, or else in steps of under a hundredth of its width.
 - A batch whose times go backward is refused, so the order of the times is always the order of submission.
+- Actions and reasons keep their numbers and their names in C, so a new one goes last.
 - The queue has no limit. The player holds back its own machine, by `free_at` or `pending`.
 - There's no way to clear the queue. To reset or rewind its machine, a player makes a new display.
 - A command's own `duration` counts toward its being late, since it keeps the beam from refreshing the picture. A player that wants to hear of a long picture gives all its commands one `due`.

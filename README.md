@@ -52,6 +52,7 @@ int main(void) {
 The header, dist/c/phosphor.h, describes every setting, field and refusal.
 
 - **Commands.** A `move` goes to its target in the dark, and a `line` draws its way there. Either can be slowed by a `duration`, which makes a line brighter: it gives the light of its length over `draw_speed`, or of its `duration` if that's longer, however fast the beam is. A `dot` goes there in the dark and then shines for its `duration`. Submit a frame's commands before you advance over it, in the order of their times.
+- **Refusals.** If any command is bad, its whole batch is refused, and nothing changes. The refusal gives the position of the first bad command, and a reason. An `action` that isn't one of the three is refused as `unknown_action`, whatever else is wrong with that command.
 - **Images.** `read_pixels` gives sRGB as 0xAARRGGBB, ready for a window. `read_light` gives linear floats with no upper limit, for your own bloom or HDR.
 - **Falling behind.** A command is *late* once it has been unfinished for more than one refresh period after it was due. A frame is behind if a command was late during it, or if it begins less than two refresh periods after a late command ended. That keeps `is_behind` on through a steady overload, and means that a frame can be behind with a `lag` of 0. Give all of a picture's commands the same `due`, or you may not be told that it took longer than a refresh.
 - **Pacing.** Nothing is dropped, so the queue grows for as long as you outrun the beam. To avoid that, hold your emulated machine until `free_at`, as the demo does.
@@ -155,7 +156,7 @@ These are about calls that return, and don't rule out the failures at run time t
 **Commands**
 
 - Each accepted command joins the queue once, in order.
-- A batch is refused just if it has a negative time, goes backward or would outlast the clock. The refusal changes nothing, and names a command and its fault. That it's the first bad command is proved too, except that the proof doesn't rule out an earlier move or line with a negative `duration`.
+- A batch is refused just if it has an unknown action or a negative time, goes backward or would outlast the clock. The refusal changes nothing, and names a command and its fault. That it's the first bad command is proved too, except that the proof doesn't rule out an earlier move or line with a negative `duration`.
 - The beam does one command at a time. Each starts where the last ended, as soon as it's submitted and due and the beam is free. It takes just as long as its duration and its speed limit call for, rounded up to a nanosecond.
 - `free_at` is when the last command in the queue will end, or the end of the last frame if that's later. So it's never in the past.
 
@@ -198,8 +199,9 @@ These are about calls that return, and don't rule out the failures at run time t
 - That a hit's grid point is the nearest to the beam. Whole hits are compared with an exact model, on small grids and at extreme sizes, beside a display with no pen whose images and reports have to be the same (tests/pen_model.tests).
 - That a frame can have a million hits, and that asking about the newest command is as quick with a million waiting as with ten (hosts/c/tests.c).
 - Which settings are accepted, and which are refused.
-- The C interface and the demo (test/hosts.sh), and that the released header lists its claims as proved (test/header.sh).
+- That no value in a command ends the process. 100,000 batches with any value in any field are refused as a model says, or else drawn under the pen (hosts/c/damaged.c).
+- The C interface and the demo (test/hosts.sh), and that the released header lists its claims as proved, and no call that stops for a bad argument (test/header.sh).
 
 ## What's checked at run time
 
-Some indexes and sums are checked at run time, and tests with extreme settings and commands trip none of them. A failed check, a lack of memory or an `action` that isn't one of the three ends the process, unless the call is inside `phosphor_TRY` (see phosphor_rt.h). Even then, the display and its queue are lost.
+Some indexes and sums are checked at run time, and tests with extreme settings and commands trip none of them. A failed check or a lack of memory ends the process, unless the call is inside `phosphor_TRY` (see phosphor_rt.h). Even then, the display and its queue are lost.

@@ -1,4 +1,5 @@
 import ./src/settings { Glow }
+import ./src/stroke { Action }
 
 const millisecond = 1_000_000
 
@@ -11,7 +12,7 @@ fn new_display(settings: Settings = Settings {}) -> Display {
 fn sweeps(count: Size, due: Int) -> List<Command> {
   List.filled_by(count, i => Command {
     due,
-    action: :line,
+    action: Action.line.code(),
     x: if i % 2 == 0 { 1000 } else { 0 },
     y: 0,
   })

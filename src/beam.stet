@@ -1,6 +1,6 @@
 // The beam's queue of strokes, which it works through one frame at a time.
 
-import ./stroke { Command, Speeds, Stroke, plan }
+import ./stroke { Action, Command, Speeds, Stroke, plan }
 import ./travel { Nanoseconds, Point }
 
 pub type Reason =
@@ -10,6 +10,8 @@ pub type Reason =
   | out_of_order
   // It would end after the clock does, some 292 years in.
   | past_end_of_clock
+  // Its `action` isn't a move, a line or a dot. This comes before any other fault that it has.
+  | unknown_action
 
 // Why a batch was refused. `index` is the position in it of the first command that's at fault.
 pub data BadCommand { index: Int, reason: Reason }
@@ -76,7 +78,7 @@ pub spec fn follows(next: Stroke, previous: Stroke, now: Int) -> Bool {
 
 // The beam begins as if it had just been moved to the origin.
 pub fn Beam.new(speeds: Speeds, refresh_period: Nanoseconds) -> Beam {
-  command = Command { due: 0, action: :move, x: 0, y: 0 }
+  command = Command { due: 0, action: Action.move.code(), x: 0, y: 0 }
   newest = Stroke { command, speeds, from: command.target(), start: 0, arrival: 0, end: 0 }
   Beam {
     speeds,
@@ -113,11 +115,15 @@ pub fn Beam.free_at(self) -> Nanoseconds {
   max(@now, @newest.end)
 }
 
-// Whether no command has a negative time, or is due before the one ahead of it.
+// Whether no command has an unknown action or a negative time, or is due before the one ahead of
+// it.
 pub spec fn Beam.are_in_turn(self, commands: [Command]) -> Bool {
   every i, command in commands {
     ahead = if i == 0 { @newest.command } else { commands[i - 1] }
-    command.due >= 0 and command.duration >= 0 and command.due >= ahead.due
+    command.kind() is not none
+      and command.due >= 0
+      and command.duration >= 0
+      and command.due >= ahead.due
   }
 }
 
@@ -131,6 +137,7 @@ pub spec fn Beam.is_fair_refusal(self, bad: BadCommand, commands: [Command]) -> 
 
 spec fn Beam.has_fault(self, command: Command, reason: Reason, previous: Stroke) -> Bool {
   match reason {
+    :unknown_action => command.kind() is none
     :negative_time => command.due < 0 or command.duration < 0
     :out_of_order => command.due < previous.command.due
     :past_end_of_clock =>
@@ -186,6 +193,7 @@ fn Beam.plan_all(self, commands: [Command]) -> List<Stroke> fails BadCommand {
   for index, command in commands {
     invariant previous == if index == 0 { @newest } else { strokes[index - 1] }
 
+    if command.kind() is none { fail BadCommand { index, reason: :unknown_action } }
     if command.due < 0 or command.duration < 0 { fail BadCommand { index, reason: :negative_time } }
 
     // Such a command would have to be drawn either out of turn or later than the player meant.

@@ -3,7 +3,7 @@ fn new_beam() -> Beam {
   Beam.new(Speeds { draw: 1_000_000_000, move: 2_000_000_000 }, refresh_period: 100)
 }
 
-fn line_to(x: i32, due: Int = 0) -> Command { Command { due, action: :line, x, y: 0 } }
+fn line_to(x: i32, due: Int = 0) -> Command { Command { due, action: Action.line.code(), x, y: 0 } }
 
 // Advances, and returns each trace's target, start and end.
 fn Beam.run(edit self, until: Nanoseconds) -> List<(Int, Int, Int)> {
@@ -47,6 +47,7 @@ test "a batch with a bad command is refused whole" {
   beam.submit([line_to(5, due: 10)])
   good = line_to(9, due: 20)
   (bad, reason) = each(
+    (Command { ..good, action: 3 }, Reason.unknown_action),
     (line_to(1, due: -1), Reason.negative_time),
     (Command { ..good, duration: -1 }, Reason.negative_time),
     (line_to(1, due: 19), Reason.out_of_order),

@@ -11,10 +11,18 @@ pub type Action =
   // Goes to the target with the beam switched off, and shines there for the command's duration.
   | dot
 
+// The highest action that a command may have. Exporting it is what puts the actions' names in C's
+// header, since a command holds a plain byte.
+export const last_action: Action = :dot
+
+// The number that C has for it.
+pub fn Action.code(self) -> u8 { u8(Int(self)) }
+
 pub data Command {
   // The earliest that it may start, in nanoseconds since the display was made.
   due: Int,
-  action: Action,
+  // The number of an `Action`. Any other value is refused.
+  action: u8,
   // The target on the grid, whose origin is at the bottom left. It may be off the screen.
   x: i32,
   y: i32,
@@ -22,6 +30,15 @@ pub data Command {
   intensity: u8 = 255,
   // In nanoseconds, how long a dot shines, or the least time that a move or a line takes.
   duration: Int = 0,
+}
+
+// Returns none if its action is unknown. That field can't be an `Action`, since a bad one from C
+// would end the process before it could be refused.
+pub fn Command.kind(self) -> Action? {
+  claim (result is none) == (@action > 2)
+  claim if result is some(action) { action.code() == @action }
+
+  Action.all.get(@action)
 }
 
 pub data Speeds { draw: Speed, move: Speed }
@@ -36,7 +53,10 @@ pub data Stroke {
   start: Nanoseconds,
   arrival: Nanoseconds,
   end: Nanoseconds,
-} where 0 <= command.due <= start <= arrival <= end and (command.action is :dot or arrival == end)
+}
+  where 0 <= command.due <= start <= arrival <= end
+    and command.kind() is not none
+    and (command.kind() == :dot or arrival == end)
 
 pub fn Command.target(self) -> Point {
   claim result.x == @x and result.y == @y
@@ -53,7 +73,7 @@ pub spec fn Glide.is_lit_part_of(self, stroke: Stroke) -> Bool {
   @to == Point { x: command.x, y: command.y }
     and @command == command
     and @end == stroke.end
-    and if command.action is :dot {
+    and if command.kind() == :dot {
       @from == @to and @start == stroke.arrival
     } else {
       @from == stroke.from and @start == stroke.start
@@ -62,13 +82,14 @@ pub spec fn Glide.is_lit_part_of(self, stroke: Stroke) -> Bool {
 
 // Returns none if the beam is never switched on.
 pub fn Stroke.glide(self) -> Glide? {
-  spec lit_from = if @command.action is :dot { @arrival } else { @start }
+  spec lit_from = if @command.kind() == :dot { @arrival } else { @start }
   claim (result is none)
-    == (@command.action is :move or @command.intensity == 0 or lit_from == @end)
+    == (@command.kind() == :move or @command.intensity == 0 or lit_from == @end)
   claim if result is some(glide) { glide.is_lit_part_of(self) }
 
   to = @command.target()
-  (from, start) = match @command.action {
+  action = @command.kind() else never
+  (from, start) = match action {
     :move => return none
     :line => (@from, @start)
     :dot => (to, @arrival)
@@ -87,8 +108,8 @@ fn Speeds.limit(self, action: Action) -> Speed {
 
 // Whether the stroke takes as long as its speed limit and its command call for, and no longer.
 pub spec fn Stroke.is_paced(self) -> Bool {
-  limit = if @command.action is :line { @speeds.draw } else { @speeds.move }
-  stay = if @command.action is :dot { @command.duration } else { 0 }
+  limit = if @command.kind() == :line { @speeds.draw } else { @speeds.move }
+  stay = if @command.kind() == :dot { @command.duration } else { 0 }
   can_travel(@from, @command.target(), limit, @arrival - @start)
     and @end - @arrival == stay
     and @end - @start >= @command.duration
@@ -104,8 +125,8 @@ pub spec fn Stroke.is_late_by(self, time: Int, refresh_period: Int) -> Bool {
 
 // Whether there's too little of the clock left for the command, even at the speed limit.
 pub spec fn Command.outlasts_clock(self, from: Point, free_at: Int, speeds: Speeds) -> Bool {
-  limit = if @action is :line { speeds.draw } else { speeds.move }
-  stay = if @action is :dot { @duration } else { 0 }
+  limit = if @kind() == :line { speeds.draw } else { speeds.move }
+  stay = if @kind() == :dot { @duration } else { 0 }
   left = Int.max_value() - max(@due, free_at)
   @duration > left or not can_travel(from, @target(), limit, left - stay)
 }
@@ -113,7 +134,7 @@ pub spec fn Command.outlasts_clock(self, from: Point, free_at: Int, speeds: Spee
 // Times a command for a beam that will be at `from`, with nothing to do, at `free_at`. Returns none
 // if it would end after the last time that an Int can hold.
 pub fn plan(command: Command, from: Point, free_at: Nanoseconds, speeds: Speeds) -> Stroke? {
-  require command.due >= 0, command.duration >= 0
+  require command.kind() is not none, command.due >= 0, command.duration >= 0
 
   claim if result is some(stroke) {
     stroke.command == command and stroke.from == from and stroke.start == max(command.due, free_at)
@@ -122,8 +143,9 @@ pub fn plan(command: Command, from: Point, free_at: Nanoseconds, speeds: Speeds)
   claim if result is some(stroke) { stroke.speeds == speeds and stroke.is_paced() }
   claim (result is none) == command.outlasts_clock(from, free_at, speeds)
 
-  shortest = travel_time(from, command.target(), speeds.limit(command.action))
-  (trip, stay) = match command.action {
+  action = command.kind() else never
+  shortest = travel_time(from, command.target(), speeds.limit(action))
+  (trip, stay) = match action {
     :move | :line => (max(shortest, command.duration), 0)
     :dot => (shortest, command.duration)
   }

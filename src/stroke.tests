@@ -2,7 +2,7 @@
 // to move along.
 fn times(action: Action, due: Int, duration: Int, free_at: Nanoseconds) -> (Int, Int, Int)? {
   speeds = Speeds { draw: 1_000_000_000, move: 4_000_000_000 }
-  command = Command { due, action, x: 70, y: 90, duration }
+  command = Command { due, action: action.code(), x: 70, y: 90, duration }
   stroke = try plan(command, Point { x: 10, y: 10 }, free_at, speeds)
   (stroke.start, stroke.arrival, stroke.end)
 }

@@ -3,7 +3,7 @@
 import random
 import ../phosphor { Display }
 import ../src/settings { Settings }
-import ../src/stroke { Command }
+import ../src/stroke { Action, Command }
 import ./helpers { any_size }
 
 const second = 1_000_000_000
@@ -15,7 +15,9 @@ fn new_display(refresh_period: Int = default_period) -> Display {
 }
 
 // The beam is already there, so it takes just its duration.
-fn dot(due: Int, duration: Int) -> Command { Command { due, action: :dot, x: 0, y: 0, duration } }
+fn dot(due: Int, duration: Int) -> Command {
+  Command { due, action: Action.dot.code(), x: 0, y: 0, duration }
+}
 
 // Runs some frames, and returns whether each was behind, and its lag.
 fn reports(edit display: Display, frame_ends: [Int]) -> List<(Bool, Int)> {
@@ -42,7 +44,7 @@ test "a command that takes exactly one refresh puts no frame behind" {
 test "a command that's submitted late counts, even if it takes no time" {
   var display = new_display()
   expect reports(edit display, [100_000_000]) == [(false, 0)]
-  display.submit([Command { due: 0, action: :move, x: 0, y: 0 }])
+  display.submit([Command { due: 0, action: Action.move.code(), x: 0, y: 0 }])
   expect reports(edit display, [110_000_000, 133_333_334, 140_000_000])
     == [(true, 100_000_000), (true, 0), (false, 0)]
 }
@@ -56,7 +58,7 @@ test "ten seconds of 20 ms pictures fall behind once, and stay behind" {
     while due < until {
       display.submit(List.filled_by(20, i => Command {
         due,
-        action: :line,
+        action: Action.line.code(),
         x: if i % 2 == 0 { 1000 } else { 0 },
         y: 0,
       }))

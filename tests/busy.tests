@@ -3,7 +3,7 @@
 
 import ../phosphor { Display }
 import ../src/settings { Settings }
-import ../src/stroke { Command }
+import ../src/stroke { Action, Command }
 import ./helpers { light_across_line, small, whole_image }
 
 const columns = 60
@@ -28,8 +28,8 @@ fn picture(duration: Int) -> List<Command> {
   for dash in 0..dashes {
     (x, y) = (i32(dash % columns * square + 2), i32(dash / columns * square + 2))
     intensity = intensity_of(dash)
-    commands.push(Command { due: 0, action: :move, x, y })
-    commands.push(Command { due: 0, action: :line, x: x + 1, y, intensity, duration })
+    commands.push(Command { due: 0, action: Action.move.code(), x, y })
+    commands.push(Command { due: 0, action: Action.line.code(), x: x + 1, y, intensity, duration })
   }
 
   commands

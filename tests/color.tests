@@ -2,7 +2,7 @@
 
 import ../phosphor { Display }
 import ../src/settings { Glow, Settings }
-import ../src/stroke { Command }
+import ../src/stroke { Action, Command }
 import ./helpers { height, level_line, small, whole_image, width }
 
 // No two of its levels are the same, so none can be left out or taken for another.
@@ -17,8 +17,8 @@ fn with_picture(settings: Settings) -> Display {
   var display = Display.new(settings)
   display.submit(level_line(5))
   display.submit([
-    Command { due: 0, action: :dot, x: 0, y: 23, duration: 200 },
-    Command { due: 0, action: :line, x: 31, y: 0, intensity: 90 },
+    Command { due: 0, action: Action.dot.code(), x: 0, y: 23, duration: 200 },
+    Command { due: 0, action: Action.line.code(), x: 31, y: 0, intensity: 90 },
   ])
   _ = display.advance(1000)
   display

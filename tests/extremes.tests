@@ -2,13 +2,15 @@
 
 import ../phosphor { Display }
 import ../src/settings { BadSetting, Glow, Settings }
-import ../src/stroke { Command }
+import ../src/stroke { Action, Command }
 import ./helpers { black, small }
 
 type Side = Int where 1 <= it <= 12
 type Positive = Int where it >= 1
 type GridSide = i32 where it >= 1
-type Call = submit(Command) | advance(Int) | set_speeds(Int, Int)
+
+// A command gets one of the three actions, since any other byte would just have it refused.
+type Call = submit(Action, Command) | advance(Int) | set_speeds(Int, Int)
 
 data Tube {
   image: (Side, Side),
@@ -47,7 +49,9 @@ test "light stays finite and never negative, on any display" (tube: Tube, calls:
   for call in calls {
     match call {
       // These may be refused, and the display has to carry on.
-      :submit(command) => display.submit([command]) catch _ {}
+      :submit(action, command) => display.submit([
+        Command { ..command, action: action.code() },
+      ]) catch _ {}
       :advance(until) => _ = display.advance(until) catch :not_later {}
       :set_speeds(draw, move) => display.set_speeds(draw, move) catch _ {}
     }
@@ -72,7 +76,7 @@ test "light stays finite as a dot is plotted at ever higher speeds, up to the hi
   var display = Display.new(Settings { ..small, image_width: 1, image_height: 1, brightness: 1e30 })
   var speed = 1
   while refusal(() => display.set_speeds(speed, speed)) is none {
-    display.submit([Command { due: 0, action: :dot, x: 16, y: 12, duration: 10_000 }])
+    display.submit([Command { due: 0, action: Action.dot.code(), x: 16, y: 12, duration: 10_000 }])
     _ = display.advance(display.free_at() - 1)
     _ = display.advance(display.free_at())
     expect has_sound_light(display, 1)
@@ -94,9 +98,9 @@ test "the longest and slowest line is drawn at the highest magnification" {
   })
 
   (low, high) = (i32.min_value(), i32.max_value())
-  display.submit([Command { due: 0, action: :move, x: low, y: low }])
+  display.submit([Command { due: 0, action: Action.move.code(), x: low, y: low }])
   duration = Int.max_value() - display.free_at()
-  display.submit([Command { due: 0, action: :line, x: high, y: high, duration }])
+  display.submit([Command { due: 0, action: Action.line.code(), x: high, y: high, duration }])
 
   expect display.advance(Int.max_value()).finished == 2
   var image = List.filled(16_384, black)

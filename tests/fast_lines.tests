@@ -11,11 +11,11 @@ const square = Settings { image_width: 64, image_height: 64, grid_width: 64, gri
 
 // Goes from (10, 10) to (50, 10) in equal lines, or to (50, 50) if it has a slope of 1.
 fn stroke(lines: Size, slope: Int = 0, duration: Int = 0) -> List<Command> {
-  var commands: List<Command> = [Command { due: 0, action: :move, x: 10, y: 10 }]
+  var commands: List<Command> = [Command { due: 0, action: Action.move.code(), x: 10, y: 10 }]
   for line in 1..=lines {
     way = 40 * line / lines
     (x, y) = (i32(10 + way), i32(10 + slope * way))
-    commands.push(Command { due: 0, action: :line, x, y, duration })
+    commands.push(Command { due: 0, action: Action.line.code(), x, y, duration })
   }
 
   commands
@@ -89,7 +89,8 @@ test "a straight stroke gives the light of its length, however it's cut, at any 
   var commands = List<Command>()
   for i, way in [-reach] + cuts + [reach] {
     (x, y) = (i32(16 + way * across), i32(12 + way * up))
-    commands.push(Command { due: 0, action: if i == 0 { :move } else { :line }, x, y })
+    action = if i == 0 { Action.move } else { :line }
+    commands.push(Command { due: 0, action: action.code(), x, y })
   }
 
   length = F64(2 * reach) * F64(across).hypot(F64(up))
@@ -126,8 +127,8 @@ test "a line gives the light of its exact time or its duration, and a dot of its
     time = if action is :dot { F64(duration) } else { max(exact, F64(duration)) }
     expected = time * F64(speed) / F64(second) * F64(intensity) / 255.0
     commands = [
-      Command { due: 0, action: :move, x: 16, y: 12 },
-      Command { due: 0, action, x, y, intensity, duration },
+      Command { due: 0, action: Action.move.code(), x: 16, y: 12 },
+      Command { due: 0, action: action.code(), x, y, intensity, duration },
     ]
 
     // A glow below 1e-12 may be dropped, which shows in a brief dot on the slowest beams.
@@ -143,8 +144,8 @@ test "the longest line has its true light where it crosses the screen, at any sp
   })
 
   display.submit([
-    Command { due: 0, action: :move, x: i32.min_value(), y: 5 },
-    Command { due: 0, action: :line, x: i32.max_value(), y: 5 },
+    Command { due: 0, action: Action.move.code(), x: i32.min_value(), y: 5 },
+    Command { due: 0, action: Action.line.code(), x: i32.max_value(), y: 5 },
   ])
 
   until = display.free_at() + 2000

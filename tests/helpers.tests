@@ -5,7 +5,7 @@ import ../phosphor { Display }
 import ../src/pen { Hit }
 import ../src/screen { Light }
 import ../src/settings { Glow, Settings }
-import ../src/stroke { Command }
+import ../src/stroke { Action, Command }
 
 pub const width = 32
 pub const height = 24
@@ -41,7 +41,10 @@ pub fn Photo.at(self, x: Int, y: Int) -> Light { @pixels[(height - 1 - y) * widt
 
 // A level line from x = 4 to 28, which takes 240 ns once the beam is there.
 pub fn level_line(y: i32, due: Int = 0) -> List<Command> {
-  [Command { due, action: :move, x: 4, y }, Command { due, action: :line, x: 28, y }]
+  [
+    Command { due, action: Action.move.code(), x: 4, y },
+    Command { due, action: Action.line.code(), x: 28, y },
+  ]
 }
 
 // The latest frame of a display of any size, row by row from the top.

@@ -4,7 +4,7 @@
 import random { Rng }
 import ../phosphor { Display }
 import ../src/settings { Glow, Settings }
-import ../src/stroke { Command }
+import ../src/stroke { Action, Command }
 import ../src/travel { Point }
 import ./helpers { any_size, bell_area, small, whole_image }
 
@@ -94,10 +94,10 @@ data Comparison { end: Int, lit: Int, decay: F64, error: F64 }
 fn Scene.compare(self, frame_ends: [Int]) -> List<Comparison> {
   var display = Display.new(@settings), comparisons = List<Comparison>(), now = 0
   display.submit([
-    Command { due: 0, action: :move, x: @from.x, y: @from.y },
+    Command { due: 0, action: Action.move.code(), x: @from.x, y: @from.y },
     Command {
       due: @start,
-      action: if @from == @to { :dot } else { :line },
+      action: if @from == @to { Action.dot.code() } else { Action.line.code() },
       x: @to.x,
       y: @to.y,
       duration: if @is_at_full_speed { 0 } else { @duration },

@@ -20,13 +20,20 @@ test "a line is even, and has the brightness and width that the settings give" {
 
 test "a beam that's switched off leaves no light" (targets: List<(i8, i8, u8)>) {
   (action, intensity) = each((Action.move, u8(255)), (Action.line, u8(0)), (Action.dot, u8(0)))
-  commands =
-    targets.map(((x, y, duration)) => Command { due: 0, action, x, y, intensity, duration })
+  commands = targets.map(((x, y, duration)) => Command {
+    due: 0,
+    action: action.code(),
+    x,
+    y,
+    intensity,
+    duration,
+  })
+
   expect first_frame(commands).pixels.all(light => light == black)
 }
 
 test "the way to a dot is dark" {
-  photo = first_frame([Command { due: 0, action: :dot, x: 20, y: 20, duration: 30 }])
+  photo = first_frame([Command { due: 0, action: Action.dot.code(), x: 20, y: 20, duration: 30 }])
   expect photo.at(20, 20).red > 1.0
   for i in 0..=16 { expect photo.at(i, i) == black }
 }
@@ -104,9 +111,9 @@ test "a frame shows only as much of a line as has been drawn" {
 
 test "a line from far off the screen is drawn where it crosses" {
   var display = Display.new(small)
-  display.submit([Command { due: 0, action: :move, x: i32.min_value(), y: 5 }])
+  display.submit([Command { due: 0, action: Action.move.code(), x: i32.min_value(), y: 5 }])
   reaches_screen = display.free_at() + 10 * (1 << 31)
-  display.submit([Command { due: 0, action: :line, x: i32.max_value(), y: 5 }])
+  display.submit([Command { due: 0, action: Action.line.code(), x: i32.max_value(), y: 5 }])
 
   expect photograph(edit display, reaches_screen - 100).pixels.all(light => light == black)
   photo = photograph(edit display, reaches_screen + 900)
@@ -145,7 +152,7 @@ test "a line's total light follows the spot's width, even one that's far narrowe
 
 test "a narrow spot is widened to about 1.4 pixels" {
   var display = Display.new(Settings { ..small, spot_width: each(0.001, 1.4) })
-  display.submit([Command { due: 0, action: :dot, x: 9, y: 9, duration: 100 }])
+  display.submit([Command { due: 0, action: Action.dot.code(), x: 9, y: 9, duration: 100 }])
   photo = photograph(edit display, 1000)
 
   // A Gaussian that's 1.41 wide at half of its peak is down to a quarter, 1 from its center.
@@ -156,9 +163,9 @@ test "a narrow spot is widened to about 1.4 pixels" {
 
 // The levels are the integral of the spot along each line.
 test "a very short line is as spread out as a moving spot would leave it" {
-  move = Command { due: 0, action: :move, x: 5, y: 5 }
+  move = Command { due: 0, action: Action.move.code(), x: 5, y: 5 }
   for (x, level) in [(i32(6), F32(0.3805)), (i32(7), F32(0.4907))] {
-    photo = first_frame([move, Command { due: 0, action: :line, x, y: 5 }])
+    photo = first_frame([move, Command { due: 0, action: Action.line.code(), x, y: 5 }])
     expect photo.at(5, 5).red.is_near(level, 0.005)
   }
 }

@@ -40,7 +40,7 @@ fn commands_for(drawing: Drawing) -> List<Command> {
   var commands = List<Command>(), due = 0
   for Step { wait, action, x, y, intensity, duration, .. } in drawing {
     due += wait
-    commands.push(Command { due, action, x: i32(x), y: i32(y), intensity, duration })
+    commands.push(Command { due, action: action.code(), x: i32(x), y: i32(y), intensity, duration })
   }
 
   commands
@@ -75,20 +75,20 @@ fn plain_path(drawing: Drawing) -> (List<Tick>, List<Int>) {
     while ticks.size < command.due { ticks.push(Tick {}) }
 
     (across, up) = (F64(command.x) - x, F64(command.y) - y)
-    time_per_unit = F64(if command.action is :line { lit.draw } else { dark.move })
-    var time = if command.action is :dot { 0 } else { command.duration }
+    time_per_unit = F64(if command.kind() == :line { lit.draw } else { dark.move })
+    var time = if command.kind() == :dot { 0 } else { command.duration }
     exact_time = max(F64(time), (across * across + up * up).sqrt() * time_per_unit)
     while F64(time) < exact_time { time += 1 }
 
     for tick in 0..time {
       way = (F64(tick) + 0.5) / F64(time)
-      strength = if command.action is :line { power } else { 0.0 }
+      strength = if command.kind() == :line { power } else { 0.0 }
       intensity = strength * exact_time / F64(time)
       ticks.push(Tick { x: x + way * across, y: y + way * up, intensity })
     }
 
     (x, y) = (F64(command.x), F64(command.y))
-    if command.action is :dot {
+    if command.kind() == :dot {
       ticks.grow_by(command.duration, Tick { x, y, intensity: power })
     }
 
@@ -207,7 +207,7 @@ test "after a change, a picture takes the time and adds the light that it would 
   // The earlier drawing may still be going on. It leaves the beam where a new one starts.
   var changed = Display.new(small)
   submit_drawing(edit changed, earlier)
-  changed.submit([Command { due: changed.free_at(), action: :move, x: 0, y: 0 }])
+  changed.submit([Command { due: changed.free_at(), action: Action.move.code(), x: 0, y: 0 }])
   _ = changed.advance(now)
   var unchanged = copy changed, made = Display.new(Settings { ..small, draw_speed, move_speed })
   changed.set_speeds(draw_speed, move_speed)
@@ -243,9 +243,9 @@ fn light_of_a_second(frames: Int, slow_decay: Int) -> List<(F64, F64)> {
 
   var display = Display.new(settings), sums = List.filled(16, (0.0, 0.0)), now = 0
   display.submit([
-    Command { due: 0, action: :line, x: 1000, y: 900 },
-    Command { due: 0, action: :line, x: 100, y: 800, duration: second / 3 },
-    Command { due: second / 2, action: :line, x: 900, y: 50 },
+    Command { due: 0, action: Action.line.code(), x: 1000, y: 900 },
+    Command { due: 0, action: Action.line.code(), x: 100, y: 800, duration: second / 3 },
+    Command { due: second / 2, action: Action.line.code(), x: 900, y: 50 },
   ])
 
   for frame in 1..=frames {

@@ -3,16 +3,16 @@
 import ../phosphor { Display }
 import ../src/pen { Hit }
 import ../src/settings { Settings }
-import ../src/stroke { Command }
+import ../src/stroke { Action, Command }
 import ./helpers { last_hits, no_hit }
 
 const millisecond = 1_000_000
 
-fn move(x: i32, y: i32) -> Command { Command { due: 0, action: :move, x, y } }
-fn line(x: i32, y: i32) -> Command { Command { due: 0, action: :line, x, y } }
+fn move(x: i32, y: i32) -> Command { Command { due: 0, action: Action.move.code(), x, y } }
+fn line(x: i32, y: i32) -> Command { Command { due: 0, action: Action.line.code(), x, y } }
 
 fn dot(x: i32, y: i32, duration: Int = 1000) -> Command {
-  Command { due: 0, action: :dot, x, y, duration }
+  Command { due: 0, action: Action.dot.code(), x, y, duration }
 }
 
 fn hit(number: Int, time: Int, x: i32, y: i32) -> Hit { Hit { number, time, x, y } }

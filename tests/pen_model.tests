@@ -111,13 +111,13 @@ fn Session.submit(edit self, command: Command) {
   @display.submit([command])
   to = (i128(command.x), i128(command.y))
   end = @penless.free_at()
-  path = if command.action is :dot {
+  path = if command.kind() == :dot {
     Path { from: to, to, start: end - command.duration, end }
   } else {
     Path { from: @position, to, start, end }
   }
 
-  is_lit = command.action is not :move and command.intensity > 0 and path.start < end
+  is_lit = command.kind() != :move and command.intensity > 0 and path.start < end
   @unseen.push(if is_lit { path } else { none })
   @position = to
 }
@@ -186,7 +186,7 @@ fn small_session(edit rng: Rng) -> Session {
 fn small_command(edit rng: Rng, due: Int) -> Command {
   Command {
     due,
-    action: any_action(edit rng),
+    action: any_action(edit rng).code(),
     x: nearby(edit rng),
     y: nearby(edit rng),
     intensity: u8(rng.below(8)),
@@ -286,7 +286,14 @@ test "hits are exact for any coordinate, radius, time and speed" (seed: u64) {
     for _ in 0..3 {
       (x, y) = (far(edit rng), far(edit rng))
       duration = if rng.below(4) == 0 { rng.below(most) } else { any_size(edit rng, 1, most) - 1 }
-      session.submit(Command { due: session.now, action: any_action(edit rng), x, y, duration })
+      session.submit(Command {
+        due: session.now,
+        action: any_action(edit rng).code(),
+        x,
+        y,
+        duration,
+      })
+
       path = (session.unseen.last() else none) else continue
       while session.now < path.end {
         radius = any_size(edit rng, 1, most)

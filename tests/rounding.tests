@@ -3,7 +3,7 @@
 import random
 import ../phosphor { Display }
 import ../src/settings { Glow, Settings }
-import ../src/stroke { Command }
+import ../src/stroke { Action, Command }
 import ./helpers { any_size, small, whole_image }
 
 const second = 1_000_000_000
@@ -20,7 +20,7 @@ fn display_with_decay(decay: Int) -> Display {
 }
 
 fn dots(count: Size, duration: Int) -> List<Command> {
-  List.filled(count, Command { due: 0, action: :dot, x: 0, y: 0, duration })
+  List.filled(count, Command { due: 0, action: Action.dot.code(), x: 0, y: 0, duration })
 }
 
 // Runs even frames from `start` to `end`, and returns the average light of both glows together.

@@ -5,17 +5,25 @@ import ../src/beam { BadCommand }
 import ../src/pen { Hit }
 import ../src/screen { Light }
 import ../src/settings { Settings }
-import ../src/stroke { Command }
+import ../src/stroke { Action, Command }
 import ./helpers { last_hits, whole_image }
 
 const millisecond = 1_000_000
 const defaults = Settings {}
 
-fn move(x: i32, y: i32, due: Int = 0) -> Command { Command { due, action: :move, x, y } }
-fn line(x: i32, y: i32, due: Int = 0) -> Command { Command { due, action: :line, x, y } }
+fn move(x: i32, y: i32, due: Int = 0) -> Command {
+  Command { due, action: Action.move.code(), x, y }
+}
+
+fn line(x: i32, y: i32, due: Int = 0) -> Command {
+  Command { due, action: Action.line.code(), x, y }
+}
 
 const the_stroke: List<Command> = [move(100, 100), line(900, 100)]
-const the_dot: List<Command> = [Command { due: 0, action: :dot, x: 500, y: 500, duration: 1000 }]
+
+const the_dot: List<Command> = [
+  Command { due: 0, action: Action.dot.code(), x: 500, y: 500, duration: 1000 },
+]
 
 // At the default speeds.
 const stroke_hit = Hit { number: 1, time: 425_356, x: 490, y: 100 }

@@ -7,9 +7,6 @@
 #include "phosphor.h"
 #include "random.h"
 
-// The next number after those of the other reasons.
-enum { UNKNOWN_ACTION = 3 };
-
 static phosphor_Display new_display(phosphor_Settings settings) {
   phosphor_DisplayOrBadSetting made = phosphor_Display_new(&settings);
   CHECK(made.kind == phosphor_DisplayOrBadSetting_ok);
@@ -35,7 +32,7 @@ static phosphor_Report advance(phosphor_Display *display, int64_t until) {
 static void test_actions_and_reasons_keep_their_numbers(void) {
   phosphor_Action actions[] = {phosphor_Action_move, phosphor_Action_line, phosphor_Action_dot};
   phosphor_Reason reasons[] = {phosphor_Reason_negative_time, phosphor_Reason_out_of_order,
-                               phosphor_Reason_past_end_of_clock, UNKNOWN_ACTION};
+                               phosphor_Reason_past_end_of_clock, phosphor_Reason_unknown_action};
   for (int i = 0; i < 3; i++) CHECK(actions[i] == i);
   for (int i = 0; i < 4; i++) CHECK(reasons[i] == i);
 }
@@ -48,7 +45,7 @@ static void test_an_unknown_action_is_refused_and_changes_nothing(void) {
   for (int action = 3; action <= 255; action++) {
     phosphor_Command damaged = {.action = action, .x = 200, .y = 100, .intensity = 255};
     CHECK(is_refusal(submit(&display, (phosphor_Command[]){move, damaged, line}, 3), 1,
-                     UNKNOWN_ACTION));
+                     phosphor_Reason_unknown_action));
     CHECK(phosphor_Display_free_at(&display) == 0);
   }
 
@@ -79,10 +76,10 @@ static void test_the_first_bad_command_is_named_and_its_action_comes_first(void)
   CHECK(is_refusal(submit(&display, (phosphor_Command[]){move, negative, damaged}, 3), 1,
                    phosphor_Reason_negative_time));
   CHECK(is_refusal(submit(&display, (phosphor_Command[]){move, damaged, negative}, 3), 1,
-                   UNKNOWN_ACTION));
+                   phosphor_Reason_unknown_action));
 
   damaged.due = -1;
-  CHECK(is_refusal(submit(&display, &damaged, 1), 0, UNKNOWN_ACTION));
+  CHECK(is_refusal(submit(&display, &damaged, 1), 0, phosphor_Reason_unknown_action));
   phosphor_drop_Display(&display);
 }
 
@@ -119,7 +116,7 @@ enum { NO_FAULT = -1 };
 
 // Both speeds are a unit in each nanosecond.
 static int accept(Model *model, phosphor_Command command) {
-  if (command.action > 2) return UNKNOWN_ACTION;
+  if (command.action > 2) return phosphor_Reason_unknown_action;
   if (command.due < 0 || command.duration < 0) return phosphor_Reason_negative_time;
   if (command.due < model->due) return phosphor_Reason_out_of_order;
 
