@@ -156,7 +156,7 @@ These are about calls that return, and don't rule out the failures at run time t
 **Commands**
 
 - Each accepted command joins the queue once, in order.
-- A batch is refused just if it has an unknown action or a negative time, goes backward or would outlast the clock. The refusal changes nothing, and names a command and its fault. That it's the first bad command is proved too, except that the proof doesn't rule out an earlier move or line with a negative `duration`.
+- A batch is refused just if it has an unknown action or a negative time, goes backward or would outlast the clock. The refusal changes nothing, and names the first bad command and a fault that it has. If its action is unknown, that's the fault that's named.
 - The beam does one command at a time. Each starts where the last ended, as soon as it's submitted and due and the beam is free. It takes just as long as its duration and its speed limit call for, rounded up to a nanosecond.
 - `free_at` is when the last command in the queue will end, or the end of the last frame if that's later. So it's never in the past.
 

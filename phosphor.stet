@@ -134,10 +134,19 @@ export fn Display.submit(edit self, commands: [Command]) fails BadCommand {
   claim identical(@screen, old @screen) and @beam.now == old @beam.now
   claim @beam.finished == old @beam.finished and identical(@pen, old @pen)
 
-  // A batch is refused just if it has a fault, and the refusal says where and which.
+  // A batch is refused just if it has a fault, and the refusal names the first bad command.
   claim if succeeds { (old @beam).are_in_turn(commands) }
   claim if fails bad { (old @beam).is_fair_refusal(bad, commands) }
   claim if fails { identical(self, old self) }
+
+  // An unknown action never gets in, and it's named before any other fault of its command.
+  claim if succeeds {
+    every command in commands { command.action <= 2 }
+  }
+
+  claim if fails bad {
+    (bad.reason is :unknown_action) == (commands[bad.index].action > 2)
+  }
 
   spec waiting = old @beam.queue.size
   claim every i in 0..waiting { @beam.queue[i] == (old @beam.queue)[i] }

@@ -129,15 +129,19 @@ pub spec fn Beam.are_in_turn(self, commands: [Command]) -> Bool {
 
 // Whether the commands before the blamed one could all be drawn, and it has the fault that's named.
 pub spec fn Beam.is_fair_refusal(self, bad: BadCommand, commands: [Command]) -> Bool {
-  0 <= bad.index < commands.size and any strokes: List<Stroke> {
-    @is_plan_for(strokes, commands[..bad.index])
-      and @has_fault(commands[bad.index], bad.reason, strokes.last() else @newest)
-  }
+  0 <= bad.index < commands.size
+    and @are_in_turn(commands[..bad.index])
+    and any strokes: List<Stroke> {
+      @is_plan_for(strokes, commands[..bad.index])
+        and @has_fault(commands[bad.index], bad.reason, strokes.last() else @newest)
+    }
 }
 
 spec fn Beam.has_fault(self, command: Command, reason: Reason, previous: Stroke) -> Bool {
+  if command.kind() is none { return reason is :unknown_action }
+
   match reason {
-    :unknown_action => command.kind() is none
+    :unknown_action => false
     :negative_time => command.due < 0 or command.duration < 0
     :out_of_order => command.due < previous.command.due
     :past_end_of_clock =>
