@@ -54,6 +54,19 @@ pub fn whole_image(display: Display, settings: Settings) -> List<Light> {
   image
 }
 
+// The same frame as a window gets it.
+pub fn window(display: Display, settings: Settings) -> List<u32> {
+  var pixels = List.filled(settings.image_width * settings.image_height, u32(0))
+  display.read_pixels(edit pixels, settings.image_width)
+  pixels
+}
+
+// The linear light that a monitor gives for an sRGB level.
+pub fn shown_light(level: Int) -> F64 {
+  encoded = F64(level) / 255.0
+  if encoded <= 0.04045 { encoded / 12.92 } else { ((encoded + 0.055) / 1.055).pow(2.4) }
+}
+
 pub const no_hit = Hit { number: -1, time: -1, x: -1, y: -1 }
 
 pub fn last_hits(display: Display) -> List<Hit> {
