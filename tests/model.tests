@@ -3,10 +3,13 @@
 import math { tau }
 import random
 import ../phosphor { Display }
+import ../src/screen { Light }
 import ../src/settings { Glow, Settings }
 import ../src/stroke { Action, Command }
 import ../src/travel { nanoseconds_per_second }
-import ./helpers { Photo, any_size, height, photograph, small, whole_image, width }
+import ./helpers {
+  Photo, any_size, height, photograph, shown_light, small, whole_image, width, window,
+}
 
 // The library drops a glow once it has faded below this, so that the screen gets back to black.
 const faintest = 1e-12
@@ -191,6 +194,59 @@ test "several short frames average out to one long one" (drawing: Drawing, frame
   for i, light in photograph(edit whole, now).pixels {
     expect light.red.is_near(sums[i].0 / F32(now), 1e-5 * light.red + F32(faintest))
     expect light.green.is_near(sums[i].1 / F32(now), 1e-5 * light.green + F32(faintest))
+  }
+}
+
+// Its blue has both glows.
+const dim = Settings {
+  ..small,
+  fast: Glow { ..small.fast, blue: 0.4 },
+  slow: Glow { ..small.slow, blue: 0.7 },
+}
+
+fn colors(light: Light) -> [F64; 3] { [F64(light.red), F64(light.green), F64(light.blue)] }
+
+// The most light that any of the frames has, in any color.
+fn peak_light(drawing: Drawing, frames: Frames) -> F64 {
+  var display = Display.new(dim), now = 0, peak = 0.0
+  submit_drawing(edit display, drawing)
+  for length in frames {
+    now += length
+    for light in photograph(edit display, now).pixels {
+      for color in colors(light) { peak = max(peak, color) }
+    }
+  }
+
+  peak
+}
+
+// Each frame's level may be rounded by a step either way, which gives the least and the most light.
+test "while no light passes 0.5, any frames show a window the light of one long exposure" (
+  drawing: Drawing,
+  frames: Frames,
+) {
+  set_time_limit(120s)
+  brightness = each(0.05, 0.4999) / max(peak_light(drawing, frames), 1e-3)
+  settings = Settings { ..dim, brightness }
+  var whole = Display.new(settings)
+  submit_drawing(edit whole, drawing)
+  var split = copy whole, now = 0
+  var least = List.filled(width * height, [0.0; 3]), most = List.filled(width * height, [0.0; 3])
+
+  for length in frames {
+    now += length
+    _ = split.advance(now)
+    for i, pixel in window(split, settings) {
+      [_, red, green, blue] = pixel.be_bytes()
+      for k, level in [red, green, blue] {
+        least[i][k] += shown_light(Int(level) - 1) * F64(length)
+        most[i][k] += shown_light(Int(level) + 1) * F64(length)
+      }
+    }
+  }
+
+  for i, light in photograph(edit whole, now).pixels {
+    for k, color in colors(light) { expect least[i][k] <= color * F64(now) <= most[i][k] }
   }
 }
 
