@@ -9,7 +9,7 @@ Should a change of speeds also reach the commands that are already waiting? The 
 3. A picture that's too complex for one refresh takes longer and flickers, and loses none of its lines.
 4. The beam never jumps, never beats its speed limit and never starts a command before it's due. A command's limit is the one that I had set when I submitted it.
 5. I'm told when drawing has fallen behind, and only then: never unless a command was late in that frame, or less than two refresh periods before it began. A command is late once it has been unfinished for more than one refresh period after it was due.
-6. My frame rate doesn't change how much light I see: each image is the average over its frame.
+6. My frame rate never changes how much light the linear image has: each image is the average over its frame. Nor does it change the light in my window's pixels, apart from rounding, while no frame's light passes 0.5. A brighter flash, such as a default line's, loses some on a faster monitor.
 7. While each of my pictures has one `due`, takes longer than a refresh, and is due no more than a refresh after the last one ended, I'm never told that drawing has caught up.
 8. A straight stroke at full speed gives the same total light however I cut it into lines, at any drawing speed.
 9. My pen reports each command that passes under it, lit and on the screen, once and in order, and nothing else. While I hold it still, my frame rate doesn't change its hits.
@@ -32,7 +32,7 @@ Should a change of speeds also reach the commands that are already waiting? The 
 - A command's own `duration` counts toward its being late, since it keeps the beam from refreshing the picture. A player that wants to hear of a long picture gives all its commands one `due`.
 - A command that's submitted after its time has passed is drawn in full as soon as possible, and its lag counts from when it was due. It can't put a frame behind until it has been submitted, so rule 7 needs each picture to be submitted before the frame in which it becomes late.
 - A dot with no duration, or a line with no length and no duration, takes no time to shine and so gives no light.
-- Light adds up without limit, and each glow fades exponentially. Only `read_pixels` eases bright light toward white.
+- Light adds up without limit, and each glow fades exponentially. Only `read_pixels` eases light toward white, in each color that passes 0.5.
 - `brightness` is that of a line that's drawn at full speed once in each refresh. So changing the drawing speed, the refresh period or the spot's width changes the beam's power, and with it the brightness of dots.
 - A spot that's narrower than about 1.4 pixels is widened to that, and keeps its total light.
 - A glow that has faded below a light of 1e-12 may be dropped, so that the screen gets back to true black.

@@ -53,7 +53,7 @@ The header, dist/c/phosphor.h, describes every setting, field and refusal.
 
 - **Commands.** A `move` goes to its target in the dark, and a `line` draws its way there. Either can be slowed by a `duration`, which makes a line brighter: it gives the light of its length over `draw_speed`, or of its `duration` if that's longer, however fast the beam is. A `dot` goes there in the dark and then shines for its `duration`. Submit a frame's commands before you advance over it, in the order of their times.
 - **Refusals.** If any command is bad, its whole batch is refused, and nothing changes. The refusal gives the position of the first bad command, and a reason. An `action` that isn't one of the three is refused as `unknown_action`, whatever else is wrong with that command.
-- **Images.** `read_pixels` gives sRGB as 0xAARRGGBB, ready for a window. `read_light` gives linear floats with no upper limit, for your own bloom or HDR.
+- **Images.** `read_pixels` gives sRGB as 0xAARRGGBB, ready for a window. `read_light` gives linear floats with no upper limit, for your own bloom or HDR. A window can't show all of a bright flash (see "Frame rates and your window").
 - **Falling behind.** A command is *late* once it has been unfinished for more than one refresh period after it was due. A frame is behind if a command was late during it, or if it begins less than two refresh periods after a late command ended. That keeps `is_behind` on through a steady overload, and means that a frame can be behind with a `lag` of 0. Give all of a picture's commands the same `due`, or you may not be told that it took longer than a refresh.
 - **Pacing.** Nothing is dropped, so the queue grows for as long as you outrun the beam. To avoid that, hold your emulated machine until `free_at`, as the demo does.
 - **Threads.** Use a display from one thread at a time. Displays share nothing.
@@ -114,6 +114,14 @@ int32_t x = floor((column + 0.5) * settings.grid_width / settings.image_width);
 int32_t y = floor((settings.image_height - (row + 0.5)) * settings.grid_height / settings.image_height);
 ```
 
+## Frame rates and your window
+
+No monitor can outshine its white. So in each color of a pixel, `read_pixels` shows a light of up to 0.5 as it is, and a greater light L as 1 − 1/(4L), which keeps crossing lines brighter. It then encodes that as sRGB, to within one step.
+
+- **The linear image always keeps its light,** at any frame rate.
+- **The window's pixels keep it while no frame's light passes 0.5,** apart from rounding. That's the light in one frame, and not `brightness`: at 240 frames a second, a short glow that's refreshed at 60 Hz puts four times its brightness into one frame of every four.
+- **A brighter flash, such as a default line's, loses some on a faster monitor.** The middle of that line averages 0.86 in blue at 60 frames a second, 0.78 at 144 and 0.67 at 240, and its green falls from 0.86 to 0.84.
+
 ## Speed
 
 **Even the default image may not fit in a frame,** which is 16.7 ms at 60 frames a second. The time varies a lot, between machines and between runs on one. These are the ranges that have been seen on one server core, with a beam that's lit all the time. They include `read_pixels`.
@@ -147,7 +155,7 @@ A line is drawn in hops of up to a quarter of the spot's width. Call a time *bri
 | A line that began more than a brief time ago, in a glow whose decay isn't brief | 3% |
 | Any other line, such as one that began just as the frame ended. Its light may be half a hop out of place | 40% |
 
-Your frame rate doesn't change how much light you see, and nor does cutting a dot into many short ones. Both are tested to a millionth, with decays of any length (tests/rounding.tests).
+Your frame rate doesn't change how much light `read_light` gives, and nor does cutting a dot into many short ones. Both are tested to a millionth, with decays of any length (tests/rounding.tests).
 
 ## What's proved
 
@@ -191,6 +199,7 @@ These are about calls that return, and don't rule out the failures at run time t
 ## What's only tested
 
 - The light itself: its place, brightness, fading and flicker, and how the settings give the spot, the beam's power and the glows' colors. Besides the figures above, drawings of several commands, which may leave the screen, are compared with a simulation of each nanosecond. That's on one small display, in frames that end after the drawing does. On that display, any short frames have to average out to one long one.
+- That a window keeps a dim picture's light at any frame rate, to within a step of sRGB in each frame (tests/model.tests and tests/window.tests).
 - That a line gives the light of its exact time, and a straight stroke the same light however it's cut into lines. Both are tested to a millionth, at drawing speeds from 1 to `INT64_MAX` (tests/fast_lines.tests).
 - That after a change of speeds, a picture adds the light that it would on a display that was made with them, to a millionth, even behind a backlog (tests/model.tests). A straight stroke also keeps its light if the speeds change between its lines.
 - That every stroke's light adds up: for each of 3,000 dashes, from on time to years late, and for 3 million strokes together.

@@ -335,6 +335,8 @@ export fn Display.read_light(self, edit image: [Light]) fails BadBuffer {
 
 // Writes the last frame as opaque sRGB pixels, 0xAARRGGBB, row by row from the top left. Each row
 // starts `stride` pixels after the one above, and whatever lies between rows is left alone.
+// In each color, a light of up to 0.5 is shown as it is, and a greater light L as 1 - 1/(4L). So a
+// flash that passes 0.5 loses some of its light, and loses more in a shorter frame.
 export fn Display.read_pixels(self, edit image: [u32], stride: Int) fails BadBuffer {
   spec columns = @screen.across.pixels
   spec rows = @screen.up.pixels

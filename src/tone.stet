@@ -13,12 +13,12 @@ inline fn level(light: F32) -> u32 { levels[Int(light.bits() >> 16)] }
 const levels: List<u8> =
   List.filled_by(1 << 16, top => exact_level(F32.from_bits((u32(top) << 16) | 0x8000)))
 
-// Bright light is eased toward white, as on film, so that lines still look brighter where they
-// cross.
+// Light up to 0.5 is shown as it is, since any curve would make its average depend on the frame
+// rate. Brighter light is eased toward white, so that lines still look brighter where they cross.
 fn exact_level(light: F32) -> u8 {
   if not light > 0.0 { return 0 }
 
-  eased = 1.0 - (-light).exp()
+  eased = if light <= 0.5 { light } else { 1.0 - 1.0 / (4.0 * light) }
   encoded = if eased <= 0.0031308 { 12.92 * eased } else { 1.055 * eased.pow(1.0 / 2.4) - 0.055 }
   u8((encoded * 255.0).round().to_int_clamped(0, 255))
 }

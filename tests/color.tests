@@ -43,7 +43,7 @@ test "each color is the sum of both glows, in the flash and in the trail" {
 }
 
 fn srgb_level(light: F32) -> F64 {
-  eased = 1.0 - (-F64(light)).exp()
+  eased = if light > 0.5 { 1.0 - 0.25 / F64(light) } else { F64(light) }
   255.0 * if eased <= 0.0031308 { 12.92 * eased } else { 1.055 * eased.pow(1.0 / 2.4) - 0.055 }
 }
 
