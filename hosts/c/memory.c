@@ -1,10 +1,13 @@
 // Tests that a backlog's memory is given back. It takes 2 GB, and reads its size as on Linux.
+#include <malloc.h>
+#include <math.h>
 #include <stdio.h>
 #include <stdlib.h>
 #include <unistd.h>
 
 #include "check.h"
 #include "phosphor.h"
+#include "random.h"
 
 static const int64_t SECOND = 1000000000, HOUR = 3600 * SECOND, MEGABYTE = 1000000;
 
@@ -14,6 +17,27 @@ static int64_t process_size(void) {
   CHECK(file && fscanf(file, "%*d %ld", &pages) == 1);
   fclose(file);
   return pages * sysconf(_SC_PAGESIZE);
+}
+
+// The bytes that the library has from malloc, whichever part of it asked for them.
+static int64_t held;
+
+static void *counted(void *block) {
+  held += malloc_usable_size(block);
+  return block;
+}
+
+static void *allocate(size_t size) { return counted(malloc(size)); }
+static void *allocate_zeros(size_t size) { return counted(calloc(size, 1)); }
+
+static void *resize(void *block, size_t size) {
+  held -= malloc_usable_size(block);
+  return counted(realloc(block, size));
+}
+
+static void release(void *block) {
+  held -= malloc_usable_size(block);
+  free(block);
 }
 
 static phosphor_Display new_display(phosphor_Settings settings) {
@@ -70,7 +94,105 @@ static void test_the_process_shrinks_after_ten_million_lines(void) {
   phosphor_drop_Display(&display);
 }
 
+// It draws numbered dots. Each has its number's place, and the pen sees the whole screen.
+typedef struct {
+  phosphor_Display display;
+  int64_t now, submitted, finished, seen;
+} Player;
+
+static Player new_player(void) {
+  phosphor_Settings settings = phosphor_default_settings();
+  settings.image_width = settings.image_height = 4;
+  settings.move_speed = INT64_MAX;
+  Player player = {.display = new_display(settings)};
+  CHECK(phosphor_Display_hold_pen(&player.display, 0, 0, 2000).kind == phosphor_NothingOrBadPen_ok);
+  return player;
+}
+
+static void submit_dots(Player *player, int count, int batch_size, int64_t due) {
+  phosphor_Command *batch = malloc(batch_size * sizeof *batch);
+  CHECK(batch);
+  for (int left = count; left > 0; left -= batch_size) {
+    int size = left < batch_size ? left : batch_size;
+    for (int i = 0; i < size; i++) {
+      int64_t number = player->submitted++;
+      batch[i] = (phosphor_Command){.due = due, .action = phosphor_Action_dot, .x = number % 1024,
+                                    .y = number / 1024 % 1024, .intensity = 255, .duration = 100};
+    }
+    submit(&player->display, batch, size);
+  }
+  free(batch);
+}
+
+// Checks that the dots come once each and in order.
+static void run_frame(Player *player, int64_t length) {
+  phosphor_Report report = advance(&player->display, player->now += length);
+  player->finished += report.finished;
+  CHECK(player->finished + report.pending == player->submitted);
+
+  size_t count = phosphor_Display_hit_count(&player->display);
+  phosphor_MutableHitSlice hits = {calloc(count + 1, sizeof(phosphor_Hit)), count};
+  CHECK(hits.data);
+  CHECK(phosphor_Display_read_hits(&player->display, hits).kind == phosphor_NothingOrBadBuffer_ok);
+  for (size_t i = 0; i < count; i++) {
+    phosphor_Hit hit = hits.data[i];
+    CHECK(hit.number == player->seen++);
+    CHECK(hit.x == hit.number % 1024 && hit.y == hit.number / 1024 % 1024);
+  }
+  CHECK(player->seen >= player->finished);
+  free(hits.data);
+}
+
+// From 1 to `most`, with each order of magnitude as likely as any other.
+static int any_size(int most) { return pow(most, below(1001) / 1000.0); }
+
+// Backlogs of any size follow each other on one display, and take from one frame to hundreds. After
+// each, either some dots wait for an hour, or a small picture comes in every frame.
+static void test_memory_follows_what_is_waiting(void) {
+  Player player = new_player();
+  int64_t at_first = held;
+  for (int turn = 0; turn < 100; turn++) {
+    int backlog = any_size(300000), waiting = any_size(3000) - 1;
+    bool is_steady = below(2);
+    submit_dots(&player, backlog, any_size(backlog), player.now);
+    int64_t end = phosphor_Display_free_at(&player.display);
+    int64_t length = (end - player.now) / any_size(300) + 1;
+    if (!is_steady) submit_dots(&player, waiting, 100, player.now + HOUR);
+    while (player.now < end) run_frame(&player, length);
+
+    for (int frame = 0; frame < 60; frame++) {
+      if (is_steady) submit_dots(&player, waiting, 100, player.now);
+      run_frame(&player, SECOND / 60);
+    }
+    CHECK(held - at_first <= 1000 * (waiting + 5));
+
+    if (!is_steady) run_frame(&player, HOUR);
+    CHECK(player.seen == player.submitted);
+  }
+  phosphor_drop_Display(&player.display);
+}
+
+// The queue is empty in most frames of a fast monitor. If its room were given back then, each
+// picture would have to wait for it to grow again.
+static void test_steady_pictures_keep_their_room(int frames_per_picture) {
+  Player player = new_player();
+  phosphor_Display_lift_pen(&player.display);
+  int64_t at_first = 0;
+  for (int frame = 0; frame < 400; frame++) {
+    if (frame % frames_per_picture == 0) submit_dots(&player, 1000 + below(24), 100, player.now);
+    advance(&player.display, player.now += SECOND / 60 / frames_per_picture);
+    if (frame == 0) at_first = held;
+    CHECK(held >= at_first);
+  }
+  phosphor_drop_Display(&player.display);
+}
+
 int main(void) {
+  static const phosphor_Allocator counting = {allocate, allocate_zeros, resize, release};
+  phosphor_use_allocator(&counting);
+
   test_the_process_shrinks_after_ten_million_lines();
+  test_memory_follows_what_is_waiting();
+  for (int frames = 1; frames <= 16; frames *= 2) test_steady_pictures_keep_their_room(frames);
   puts("The tests of memory passed.");
 }
