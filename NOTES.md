@@ -18,6 +18,7 @@ Should a change of speeds also reach the commands that are already waiting? The 
 12. After I change the speeds, a new picture takes the time, and adds the light, that it would on a display that was made with them.
 13. A change of speeds that's refused, or that's to the speeds that I already have, changes nothing.
 14. No value in a command ends my player, and a refused batch changes nothing. The refusal names the first bad command, and its action before any other fault.
+15. Memory follows what's still waiting, and giving it back never loses, repeats or reorders a command. Sixty frames after a backlog of ten million is drawn, my process is within 50 MB of where it began, even if the queue is never quite empty.
 
 ## Other rules
 - The grid's origin is at the bottom left, where the beam starts. Images run from the top left.

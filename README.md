@@ -56,6 +56,7 @@ The header, dist/c/phosphor.h, describes every setting, field and refusal.
 - **Images.** `read_pixels` gives sRGB as 0xAARRGGBB, ready for a window. `read_light` gives linear floats with no upper limit, for your own bloom or HDR. A window can't show all of a bright flash (see "Frame rates and your window").
 - **Falling behind.** A command is *late* once it has been unfinished for more than one refresh period after it was due. A frame is behind if a command was late during it, or if it begins less than two refresh periods after a late command ended. That keeps `is_behind` on through a steady overload, and means that a frame can be behind with a `lag` of 0. Give all of a picture's commands the same `due`, or you may not be told that it took longer than a refresh.
 - **Pacing.** Nothing is dropped, so the queue grows for as long as you outrun the beam. To avoid that, hold your emulated machine until `free_at`, as the demo does.
+- **Memory.** It follows what's still waiting. Once 30 frames in a row have begun with the queue under a quarter of the size that it grew to, the spare room is freed. So ten million commands take 1.5 GB, and sixty frames after they're drawn the process is within a few MB of where it began. The frame that frees that much has taken 0.25 s. After several backlogs, glibc's `malloc` has kept up to 60 MB of what was freed, for reuse.
 - **Threads.** Use a display from one thread at a time. Displays share nothing.
 
 ## Change the beam's speeds
@@ -170,7 +171,7 @@ These are about calls that return, and don't rule out the failures at run time t
 
 **Frames and images**
 
-- A frame gets exactly the part of each command's time that falls inside it. A command that's cut short carries on from the same nanosecond, and leaves the queue only when it's finished.
+- A frame gets exactly the part of each command's time that falls inside it. A command that's cut short carries on from the same nanosecond, and leaves the queue only when it's finished. So giving memory back never loses, repeats or reorders a command. That any is given back is only tested.
 - A frame fades the screen once, and then draws each lit part once, in order. Nothing else changes the screen, however busy or late the picture is.
 - A move, a command of intensity 0 or the way to a dot leaves the screen as it was.
 - `read_light` and `read_pixels` refuse a buffer just if the image doesn't fit it, or its rows would overlap. They write every pixel in its place, and nothing else. A pixel's light is the sum of both glows, each in its own color. Turning it into sRGB is only tested.
@@ -207,6 +208,7 @@ These are about calls that return, and don't rule out the failures at run time t
 - That a narrow spot keeps its total light.
 - That a hit's grid point is the nearest to the beam. Whole hits are compared with an exact model, on small grids and at extreme sizes, beside a display with no pen whose images and reports have to be the same (tests/pen_model.tests).
 - That a frame can have a million hits, and that asking about the newest command is as quick with a million waiting as with ten (hosts/c/tests.c).
+- That memory follows what's waiting, after ten million lines and after a hundred backlogs of other shapes, and that steady pictures keep their room (test/memory.sh, which needs Linux and 2 GB).
 - Which settings are accepted, and which are refused.
 - That no value in a command ends the process. 100,000 batches with any value in any field are refused as a model says, or else drawn under the pen (hosts/c/damaged.c).
 - The C interface and the demo (test/hosts.sh), and that the released header lists its claims as proved, and no call that stops for a bad argument (test/header.sh).

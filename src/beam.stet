@@ -1,5 +1,6 @@
 // The beam's queue of strokes, which it works through one frame at a time.
 
+import ./room { Room }
 import ./stroke { Action, Command, Speeds, Stroke, plan }
 import ./travel { Nanoseconds, Point }
 
@@ -43,6 +44,7 @@ pub type Beam {
   pub readonly finished_count: Size,
   // When the last of those that were late ended.
   last_late_end: Nanoseconds?,
+  room: Room,
 }
   // The beam does one thing at a time, and never jumps.
   claim every i in 1..@queue.size { precedes(@queue[i - 1], @queue[i]) }
@@ -89,6 +91,7 @@ pub fn Beam.new(speeds: Speeds, refresh_period: Nanoseconds) -> Beam {
     finished: proof_only([]),
     finished_count: 0,
     last_late_end: none,
+    room: Room.new(),
   }
 }
 
@@ -227,6 +230,8 @@ pub fn Beam.advance(edit self, until: Nanoseconds) -> List<Trace> {
   claim @queue.size <= waiting.size and @queue.items() == waiting[waiting.size - @queue.size..]
   claim every i, stroke in waiting { (i < waiting.size - @queue.size) == (stroke.end <= until) }
   claim @finished == old @finished + waiting[..waiting.size - @queue.size]
+
+  @room.fit(edit @queue)
 
   var traces = List<Trace>()
   while @queue.first() is some(stroke) and stroke.end <= until {
