@@ -10,9 +10,18 @@ pub fn cut_stroke_is_resumed(edit beam: Beam, cut: Nanoseconds, end: Nanoseconds
 
   claim result
 
+  spec waiting = beam.queue.items()
   before = beam.advance(cut)
+  spec left = beam.queue.items()
   after = beam.advance(end)
   last = before.last() else return true
+
+  // The stroke that was cut is the first one left, since all those ahead of it are finished.
+  spec at = before.size - 1
+  prove last.stroke == waiting[at] and last.end == min(waiting[at].end, cut)
+  prove if at > 0 { waiting[at - 1].end <= waiting[at].start <= cut }
+  prove if last.end < last.stroke.end { waiting.size - left.size == at and left[0] == last.stroke }
+  prove if last.end < last.stroke.end { after.size > 0 and after[0].is_part_of(left[0], cut, end) }
   last.end == last.stroke.end
     or (after.first() is some(first) and first.stroke == last.stroke and first.start == last.end)
 }
