@@ -35,7 +35,6 @@ Should a change of speeds also reach the commands that are already waiting? The 
 - A dot with no duration, or a line with no length and no duration, takes no time to shine and so gives no light.
 - Light adds up without limit, and each glow fades exponentially. Only `read_pixels` eases light toward white, in each color that passes 0.5.
 - `brightness` is that of a line that's drawn at full speed once in each refresh. So changing the drawing speed, the refresh period or the spot's width changes the beam's power, and with it the brightness of dots.
-- A spot that's narrower than about 1.4 pixels is widened to that, and keeps its total light.
 - A glow that has faded below a light of 1e-12 may be dropped, so that the screen gets back to true black.
 - Settings other than the two speeds are fixed for the life of a display. A player scales the image when its window changes size.
 - New speeds are refused just if a new display would refuse them, along with this one's other settings, and for the same reason.

@@ -115,6 +115,22 @@ int32_t x = floor((column + 0.5) * settings.grid_width / settings.image_width);
 int32_t y = floor((settings.image_height - (row + 0.5)) * settings.grid_height / settings.image_height);
 ```
 
+## Widen the spot for a finer grid or a smaller image
+
+`spot_width` is in grid units, but no spot is drawn less than 1.42 pixels wide. A narrower one is spread to that and keeps its total light, so **a line's middle is dimmer than the `brightness` that you set.** With the default spot, it has 35% of it on a grid of 4,096 both ways, and 65% in an image of 512 both ways.
+
+To avoid that, make `spot_width` at least 1.42 times the greater of `grid_width / image_width` and `grid_height / image_height`. Twice that ratio gives the default's look, which is a width of 8 for that grid, and 4 for that image.
+
+A pixel also shows less if the line misses its center, which only a wider spot helps:
+
+| The spot's width, in pixels | Share of `brightness` on a row of pixels | In each of two rows, halfway between them |
+|-|-|-|
+| 0.5 | 35% | 25% |
+| 1 | 71% | 50% |
+| 1.42 | 100% | 71% |
+| 2 (the default) | 100% | 84% |
+| 4 | 100% | 96% |
+
 ## Frame rates and your window
 
 No monitor can outshine its white. So in each color of a pixel, `read_pixels` shows a light of up to 0.5 as it is, and a greater light L as 1 − 1/(4L), which keeps crossing lines brighter. It then encodes that as sRGB, to within one step.
@@ -205,7 +221,7 @@ These are about calls that return, and don't rule out the failures at run time t
 - That after a change of speeds, a picture adds the light that it would on a display that was made with them, to a millionth, even behind a backlog (tests/model.tests). A straight stroke also keeps its light if the speeds change between its lines.
 - That every stroke's light adds up: for each of 3,000 dashes, from on time to years late, and for 3 million strokes together.
 - That every pixel of a 1920 × 1200 image is lit and fades.
-- That a narrow spot keeps its total light.
+- That a narrow spot keeps its total light, and how much it dims a line's middle (tests/narrow_spot.tests).
 - That a hit's grid point is the nearest to the beam. Whole hits are compared with an exact model, on small grids and at extreme sizes, beside a display with no pen whose images and reports have to be the same (tests/pen_model.tests).
 - That a frame can have a million hits, and that asking about the newest command is as quick with a million waiting as with ten (hosts/c/tests.c).
 - That memory follows what's waiting, after ten million lines and after a hundred backlogs of other shapes, and that steady pictures keep their room (test/memory.sh, which needs Linux and 2 GB).

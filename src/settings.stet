@@ -37,10 +37,15 @@ pub data Settings {
   move_speed: Int = 4_000_000,
   // The time that the software allows for one picture, in nanoseconds.
   refresh_period: Int = 16_666_667,
-  // The width of the beam's spot at half of its peak, in grid units.
+  // The width of the beam's spot at half of its peak, in grid units. A spot that's under 1.42
+  // pixels wide is spread to that, which dims a line's middle in proportion. To avoid that, make it
+  // at least 1.42 times the greater of `grid_width / image_width` and `grid_height / image_height`.
   spot_width: F64 = 2.0,
   // The average light in the middle of a line that's drawn once in each refresh period, at full
-  // intensity and speed. Each glow's color is multiplied by it.
+  // intensity and speed. Each glow's color is multiplied by it. The middle is dimmer if the spot is
+  // under 1.42 pixels wide, as the default one is on a much finer grid or a much smaller image, so
+  // widen `spot_width` to that. A line that runs between two rows of pixels shows less in each: 71%
+  // with that spot, 84% with one of 2 pixels, and 96% with one of 4.
   brightness: F64 = 2.0,
   // By default, a blue flash and a yellow-green afterglow.
   fast: Glow = Glow { decay: 4_000_000, red: 0.2, green: 0.35, blue: 0.9 },

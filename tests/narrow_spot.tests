@@ -1,0 +1,70 @@
+// When a line's middle is dimmer than `brightness`, as README.md tells it.
+
+import ../phosphor { Display }
+import ../src/settings { Glow, Settings }
+import ../src/stroke { Action, Command }
+import ./helpers { small, whole_image }
+
+// Draws a level line in one refresh, and returns the share of `brightness` in its brightest pixel.
+// The glow is so short that the refresh has all of its light.
+fn share_in_middle(settings: Settings, y: i32) -> F64 {
+  flash = Settings { ..settings, fast: Glow { ..small.fast, decay: 1 }, slow: small.slow }
+  var display = Display.new(flash)
+  display.submit([
+    Command { due: 0, action: Action.move.code(), x: 0, y },
+    Command { due: 0, action: Action.line.code(), x: settings.grid_width, y },
+  ])
+  _ = display.advance(settings.refresh_period)
+
+  image = whole_image(display, flash)
+  var brightest = F32(0)
+  for row in 0..settings.image_height {
+    brightest = max(brightest, image[row * settings.image_width + settings.image_width / 2].red)
+  }
+
+  F64(brightest) / settings.brightness
+}
+
+test "a finer grid dims a line, until the spot is widened to match" {
+  (spot_width, share) = each((2.0, 0.35), (8.0, 0.99))
+  settings = Settings {
+    grid_width: 4096,
+    grid_height: 4096,
+    draw_speed: 4_000_000,
+    move_speed: 16_000_000,
+    spot_width,
+  }
+
+  expect share_in_middle(settings, 2050).is_near(share, 0.005)
+}
+
+test "a smaller image dims a line" {
+  expect share_in_middle(Settings { image_width: 512, image_height: 512 }, 500).is_near(0.65, 0.005)
+}
+
+// A pixel is 15 grid units, and a height of 307 is on the center of one.
+test "a line's middle has the share that its spot's width in pixels gives" {
+  (pixels, on_center, between) = each(
+    (0.5, 0.35, 0.25),
+    (1.0, 0.71, 0.50),
+    (1.42, 1.0, 0.71),
+    (2.0, 1.0, 0.84),
+    (4.0, 1.0, 0.96),
+  )
+  settings = Settings {
+    image_width: 41,
+    image_height: 41,
+    grid_width: 615,
+    grid_height: 615,
+    spot_width: 15.0 * pixels,
+  }
+
+  expect share_in_middle(settings, 307).is_near(on_center, 0.01)
+  for y in 307..322 {
+    expect between - 0.01 <= share_in_middle(settings, i32(y)) <= on_center + 0.01
+  }
+
+  // With an even number of rows, the grid's middle is just between two.
+  expect share_in_middle(Settings { ..settings, image_height: 40, grid_height: 601 }, 300)
+    .is_near(between, 0.01)
+}
