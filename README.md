@@ -141,7 +141,7 @@ No monitor can outshine its white. So in each color of a pixel, `read_pixels` sh
 
 ## Speed
 
-**Even the default image may not fit in a frame,** which is 16.7 ms at 60 frames a second. The time varies a lot, between machines and between runs on one. These are the ranges that have been seen on one server core, with a beam that's lit all the time. They include `read_pixels`.
+**Even the default image may not fit in a frame,** which is 16.7 ms at 60 frames a second. The time varies a lot, between machines and between runs on one. These are the ranges that have been seen on one server core, with the default spot and a beam that's lit all the time. They include `read_pixels`.
 
 | Image | Beam, in grid units a second | One frame of 1/60 s has taken |
 |-|-|-|
@@ -156,6 +156,18 @@ So measure your own machine, a few times over:
     dist/load
 
 It prints the time of a frame for each size and speed, and the first two lines are for the defaults, with long lines and with short ones. If a frame takes too long, ask for a smaller image and scale it up, as you'll have to for a 4K window. A display takes 32 bytes for each pixel.
+
+**A wide spot can stall your player,** far beyond that table. Even the shortest line or dot lights the whole spot, so its time grows with the square of the spot's width in pixels. A long line's grows about in proportion. These are for the default image and speeds, and `dist/load spots` measures all but the last row.
+
+| `spot_width`, which here is also pixels | A frame of 16,000 lines of one unit has taken | One of 20 lines of 800 units |
+|-|-|-|
+| 2 (the default) | 18 to 28 ms | 15 to 20 ms |
+| 8 | 25 to 35 ms | 16 to 22 ms |
+| 32 | 0.2 to 0.5 s | 35 to 58 ms |
+| 128 | 5 to 6 s | 0.2 s |
+| 1,024 (the widest) | 34 to 66 s | 0.4 s |
+
+A spot that you've widened only to match a finer grid or a smaller image covers no more pixels than the default one, so it isn't slower.
 
 A lifted pen adds nothing that could be measured. A held one has added about 50 to 100 ns for each command that it misses, and up to 2 µs for each hit. `next_hit` takes that for each command from the one that you name up to its answer, however many are waiting before it.
 

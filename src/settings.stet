@@ -40,6 +40,7 @@ pub data Settings {
   // The width of the beam's spot at half of its peak, in grid units. A spot that's under 1.42
   // pixels wide is spread to that, which dims a line's middle in proportion. To avoid that, make it
   // at least 1.42 times the greater of `grid_width / image_width` and `grid_height / image_height`.
+  // One that's tens of pixels wide is slow, and README.md gives the times.
   spot_width: F64 = 2.0,
   // The average light in the middle of a line that's drawn once in each refresh period, at full
   // intensity and speed. Each glow's color is multiplied by it. The middle is dimmer if the spot is

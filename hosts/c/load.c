@@ -1,5 +1,6 @@
 // Keeps the beam busy with a long backlog, checks that every line gets drawn, and prints the time
 // that a frame takes. With the argument "largest", it tries the largest image, which needs 9 GiB.
+// With "spots", it tries wider spots.
 #include <stdio.h>
 #include <stdlib.h>
 #include <string.h>
@@ -56,7 +57,50 @@ static void run(int width, int height, int speed, int lines, int step) {
   phosphor_drop_Display(&made.ok);
 }
 
+// The milliseconds that a frame takes, in which lines of this length cover 16,000 units of one row.
+static double time_with_spot(double spot_width, int length) {
+  enum { UNITS = 16000, SIDE = 1024, FRAMES = 3 };
+  phosphor_Settings settings = phosphor_default_settings();
+  settings.spot_width = spot_width;
+  phosphor_DisplayOrBadSetting made = phosphor_Display_new(&settings);
+  CHECK(made.kind == phosphor_DisplayOrBadSetting_ok);
+
+  static phosphor_Command picture[1 + UNITS];
+  static uint32_t pixels[SIDE * SIDE];
+  phosphor_CommandSlice batch = {picture, 1 + UNITS / length};
+  for (size_t i = 0; i < batch.size; i++) {
+    int x = 112 + abs((int)i * length % 1600 - 800);
+    phosphor_Action action = i == 0 ? phosphor_Action_move : phosphor_Action_line;
+    picture[i] = (phosphor_Command){.action = action, .x = x, .y = 512, .intensity = 255};
+  }
+
+  // Frame 0 isn't timed, since it's the first to touch the display's memory.
+  clock_t start = 0;
+  for (int frame = 0; frame <= FRAMES; frame++) {
+    if (frame == 1) start = clock();
+    CHECK(phosphor_Display_submit(&made.ok, batch).kind == phosphor_NothingOrBadCommand_ok);
+    int64_t until = (frame + 1) * settings.refresh_period;
+    phosphor_ReportOrBadFrame report = phosphor_Display_advance(&made.ok, until);
+    CHECK(report.kind == phosphor_ReportOrBadFrame_ok && report.ok.pending == 0);
+    phosphor_MutableU32Slice image = {pixels, SIDE * SIDE};
+    phosphor_NothingOrBadBuffer read = phosphor_Display_read_pixels(&made.ok, image, SIDE);
+    CHECK(read.kind == phosphor_NothingOrBadBuffer_ok);
+  }
+
+  double time = 1000.0 * (clock() - start) / CLOCKS_PER_SEC / FRAMES;
+  phosphor_drop_Display(&made.ok);
+  return time;
+}
+
 int main(int argc, char **argv) {
+  if (argc == 2 && strcmp(argv[1], "spots") == 0) {
+    for (int width = 2; width <= 128; width *= 4) {
+      printf("a spot of %3d: %7.1f ms a frame with lines of 1 unit, %6.1f with lines of 800\n",
+             width, time_with_spot(width, 1), time_with_spot(width, 800));
+    }
+    return 0;
+  }
+
   if (argc > 1) {
     CHECK(argc == 2 && strcmp(argv[1], "largest") == 0);
     run(phosphor_max_image_side, phosphor_max_image_side, 1000000, 100, 300);
