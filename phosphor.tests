@@ -146,6 +146,14 @@ test "settings at their limits are accepted" {
   }) succeeds
 }
 
+test "either glow alone can make a display too bright" {
+  bright = Settings { brightness: 1e14 }
+  decay = 9_000_000_000_000_000_000
+  expect Display.new(bright) succeeds
+  expect Display.new(Settings { ..bright, fast: Glow { ..bright.fast, decay } }) fails :too_bright
+  expect Display.new(Settings { ..bright, slow: Glow { ..bright.slow, decay } }) fails :too_bright
+}
+
 test "a buffer that's too small is refused" {
   var image = List.filled(63, Light { red: 0.0, green: 0.0, blue: 0.0 })
   expect new_display().read_light(edit image) fails :too_small
