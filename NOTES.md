@@ -1,8 +1,5 @@
 # Notes
 
-## Open question
-Should a change of speeds also reach the commands that are already waiting? The ticket only speaks of a new picture. Today it doesn't reach them, since that would move a hit that was told ahead (rule 10), and sparing just those under the pen would let the pen change their timing (rule 11). So a player that lets a long backlog build up sees the change only once that's drawn. To have it sooner, rule 10 would need an exception, and a slower speed would need a refusal for a queue that then outlasts the clock.
-
 ## Rules that must always hold
 1. My commands are drawn in the order that I gave them, each exactly once, even when one spans several frames.
 2. A beam that's switched off leaves no light.
@@ -38,7 +35,7 @@ Should a change of speeds also reach the commands that are already waiting? The 
 - A glow that has faded below a light of 1e-12 may be dropped, so that the screen gets back to true black.
 - Settings other than the two speeds are fixed for the life of a display. A player scales the image when its window changes size.
 - New speeds are refused just if a new display would refuse them, along with this one's other settings, and for the same reason.
-- A command keeps the time and the light of the speeds at which it was submitted, whether it's partly drawn, waiting or not yet due.
+- A command keeps the time and the light of the speeds at which it was submitted, whether it's partly drawn, waiting or not yet due, since a hit that was told ahead has to stay true.
 - The pen follows the beam's exact, steady path over a command's rounded-up time, and not the hops in which a line is drawn. A line with no length shines in place for its duration, and the pen sees it as it would a dot.
 - A hit comes when its command is really drawn. One that's submitted after its time has passed can't start before the end of the last frame, so rule 9's hits are the same at any frame rate only if the commands start at the same times.
 - A command that has had its hit gets no other, even if the pen is lifted and put back while it's still being drawn.

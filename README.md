@@ -71,6 +71,7 @@ if (changed.kind != phosphor_NothingOrBadSetting_ok) return 1;
 ```
 
 - **It applies to the commands that you submit afterward.** Those that you've already submitted keep their time and their light, even if they aren't due yet, so `free_at` and `next_hit` stay true. If you hold your machine until `free_at`, the change shows in its next picture. If you've let a backlog build up, that's drawn at the old speeds first.
+- **Give a slider a floor.** A picture that's submitted at a very low speed holds the beam until it's drawn, and turning the speed back up doesn't hurry it. At a drawing speed of 1,000, 40 lines of 1,000 units take 40 seconds, and at a speed of 1 they take 11 hours. The only way out is a new display.
 - **Dots get brighter in proportion to the drawing speed.** A line at full speed gives the same total light at any speed, so a faster beam is a stronger one. At four times the drawing speed, a dot gives four times the light, and so does a line that was already slowed by its `duration`. The moving speed doesn't change a command's light.
 - **Speeds are refused as a new display would refuse them,** along with this one's other settings: as `speed` if either is below 1, or else as `too_bright`. Neither speed changes then.
 - **All else carries on:** the clock, the glow, the pen and the commands' numbers. The last frame's image and hits can still be read.

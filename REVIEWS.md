@@ -42,7 +42,7 @@ All through C, with the released library.
 - README.md's examples, put together as it says, and the demo.
 
 ### For the owner to decide
-None of these breaks a rule. The first two come from NOTES.md's open question.
+None of these breaks a rule. The owner has since settled all four, and NOTES.md and README.md have the rules.
 1. **Should turning the speed up reach a backlog?** A player submits a picture of 40 ms at every refresh for ten seconds, and then sets both speeds to 4 million. The old flicker goes on for 14 s more, and it's behind for 35 s. After a minute of that, it's 84 s and 210 s. So the slider seems to do nothing, in just the case that it's for, unless the player waits for `free_at`.
 2. **Should turning the speed back up rescue a slow picture?** This one hurts even a player that waits for `free_at`. Set the drawing speed to 1,000, submit 40 lines of 1,000 units, and restore the default a frame later. The beam isn't free until 40 s, or 11 hours if the speed was 1. The only way out is a new display, so for now a slider needs a floor.
 3. **Should a wide spot be this slow?** A frame of 16,000 lines of one unit, with the other settings at their defaults, took 0.04 s with a `spot_width` of 2, 0.5 s at 32, 6 s at 128 and 34 s at 1,024. README.md's section on speed doesn't mention the spot.
@@ -62,6 +62,7 @@ All through C, with the released library.
 - Frame times with fast decays from 1 µs to 4 ms, which stayed level, and memory after a backlog.
 
 ### For the owner to decide
+The owner has since settled all three, and NOTES.md and README.md have the rules.
 1. **Should rule 6 hold for `read_pixels` too?** README.md says that the frame rate doesn't change how much light you see. That's so for `read_light`, and it's only tested there. But `read_pixels` is what a window shows, and it eases each frame toward white by itself, so a shorter frame loses more of a flash. The table has the middle of a line that's drawn once in each refresh, turned back into linear light and averaged over six seconds. `read_light` gave the same average at each rate.
 
    | Settings | 60 Hz | 144 Hz | 240 Hz |
