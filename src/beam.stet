@@ -240,6 +240,7 @@ pub fn Beam.advance(edit self, until: Nanoseconds) -> List<Trace> {
       waiting[i].end <= until and trace.is_part_of(waiting[i], @now, until)
     }
 
+    // The record of finished strokes keeps up with the traces.
     invariant @finished == old @finished + waiting[..traces.size]
     invariant @finished_count == @finished.size
     invariant is_last_late_end(@last_late_end, @finished, @refresh_period)

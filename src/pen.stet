@@ -153,6 +153,8 @@ pub proof fn Pen.later_hit_keeps(self, beam: Beam, old_pen: Pen, old_beam: Beam,
 
   stroke = old_beam.queue[at]
   prove if at >= done { beam.queue[at - done] == stroke }
+
+  // Strokes are in order, so the hits that are past are those of the commands below `first_unseen`.
   prove @first_unseen >= old_pen.first_unseen
   if coming is some(hit) {
     precedes_the_rest(old_beam.queue.items(), at)

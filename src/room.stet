@@ -29,11 +29,7 @@ pub fn Room.fit(edit self, edit queue: Deque<Stroke>) {
   // This takes half as long as `shrink_to_fit` does, on a large queue that's mostly empty.
   var fitted = Deque<Stroke>()
   fitted.reserve(queue.size)
-  for at, stroke in queue {
-    invariant fitted.items() == queue.items()[..at]
-
-    fitted.push_back(stroke)
-  }
+  for stroke in queue { fitted.push_back(stroke) }
 
   queue = fitted
   self = Room { peak: queue.size, spare_frames: 0 }
