@@ -1,6 +1,6 @@
 // A rule about more than one frame.
 
-import ./src/beam { Beam }
+import ./src/beam { Beam, precedes }
 import ./src/travel { Nanoseconds }
 
 // A stroke that a frame cuts short is the first thing in the next, and carries on from the very
@@ -10,7 +10,9 @@ pub fn cut_stroke_is_resumed(edit beam: Beam, cut: Nanoseconds, end: Nanoseconds
 
   claim result
 
+  // The strokes are in order, so at most one is partly drawn.
   spec waiting = beam.queue.items()
+  prove every i in 1..waiting.size { precedes(waiting[i - 1], waiting[i]) }
   before = beam.advance(cut)
   spec left = beam.queue.items()
   after = beam.advance(end)
