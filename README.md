@@ -120,7 +120,7 @@ int32_t y = floor((settings.image_height - (row + 0.5)) * settings.grid_height /
 
 `spot_width` is in grid units, but no spot is drawn less than 1.42 pixels wide. A narrower one is spread to that and keeps its total light, so **a line's middle is dimmer than the `brightness` that you set.** With the default spot, it has 35% of it on a grid of 4,096 both ways, and 65% in an image of 512 both ways.
 
-To avoid that, make `spot_width` at least 1.42 times the greater of `grid_width / image_width` and `grid_height / image_height`. Twice that ratio gives the default's look, which is a width of 8 for that grid, and 4 for that image.
+To avoid that, make `spot_width` at least 1.42 times the greater of `grid_width / image_width` and `grid_height / image_height`. The default spot is 2 pixels wide, which takes a `spot_width` of 8 on that grid, and 4 in that image.
 
 A pixel also shows less if the line misses its center, which only a wider spot helps:
 
@@ -168,7 +168,7 @@ It prints the time of a frame for each size and speed, and the first two lines a
 | 128 | 5 to 6 s | 0.2 s |
 | 1,024 (the widest) | 34 to 66 s | 0.4 s |
 
-A spot that you've widened only to match a finer grid or a smaller image covers no more pixels than the default one, so it isn't slower.
+Only the width in pixels counts, so a spot of 8 on a grid of 4,096 is as quick as the default one.
 
 A lifted pen adds nothing that could be measured. A held one has added about 50 to 100 ns for each command that it misses, and up to 2 µs for each hit. `next_hit` takes that for each command from the one that you name up to its answer, however many are waiting before it.
 
