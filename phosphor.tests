@@ -1,21 +1,9 @@
 import ./src/settings { Glow }
-import ./src/stroke { Action }
-
-const millisecond = 1_000_000
+import ./tests/helpers/commands { millisecond, sweeps }
 
 // These tests don't look at the image, so it's a small one.
 fn new_display(settings: Settings = Settings {}) -> Display {
   Display.new(Settings { ..settings, image_width: 8, image_height: 8 })
-}
-
-// Lines to and fro along the bottom edge, which take a millisecond each.
-fn sweeps(count: Size, due: Int) -> List<Command> {
-  List.filled_by(count, i => Command {
-    due,
-    action: Action.line.code(),
-    x: if i % 2 == 0 { 1000 } else { 0 },
-    y: 0,
-  })
 }
 
 test "a picture that takes exactly one refresh isn't behind" {

@@ -1,9 +1,11 @@
+import ../tests/helpers/commands { line }
+
 // It draws one unit in a nanosecond, and moves two.
 fn new_beam() -> Beam {
   Beam.new(Speeds { draw: 1_000_000_000, move: 2_000_000_000 }, refresh_period: 100)
 }
 
-fn line_to(x: i32, due: Int = 0) -> Command { Command { due, action: Action.line.code(), x, y: 0 } }
+fn line_to(x: i32, due: Int = 0) -> Command { line(x, 0, due) }
 
 // Advances, and returns each trace's target, start and end.
 fn Beam.run(edit self, until: Nanoseconds) -> List<(Int, Int, Int)> {

@@ -1,8 +1,10 @@
+import ../tests/helpers/commands { command_to }
+
 // The start, arrival and end of a stroke that's 100 units long, which takes 100 ns to draw and 25
 // to move along.
 fn times(action: Action, due: Int, duration: Int, free_at: Nanoseconds) -> (Int, Int, Int)? {
   speeds = Speeds { draw: 1_000_000_000, move: 4_000_000_000 }
-  command = Command { due, action: action.code(), x: 70, y: 90, duration }
+  command = command_to(action, 70, 90, due, duration)
   stroke = try plan(command, Point { x: 10, y: 10 }, free_at, speeds)
   (stroke.start, stroke.arrival, stroke.end)
 }

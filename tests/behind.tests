@@ -3,10 +3,10 @@
 import random
 import ../phosphor { Display }
 import ../src/settings { Settings }
-import ../src/stroke { Action, Command }
-import ./helpers { any_size }
+import ../src/stroke { Command }
+import ./helpers/commands { dot, move, second, sweeps }
+import ./helpers/displays { any_size }
 
-const second = 1_000_000_000
 const default_period = 16_666_667
 
 // These tests don't look at the image, so it's a small one.
@@ -14,10 +14,8 @@ fn new_display(refresh_period: Int = default_period) -> Display {
   Display.new(Settings { image_width: 1, image_height: 1, refresh_period })
 }
 
-// The beam is already there, so it takes just its duration.
-fn dot(due: Int, duration: Int) -> Command {
-  Command { due, action: Action.dot.code(), x: 0, y: 0, duration }
-}
+// The beam is already at this dot, so it takes just its duration.
+fn work(due: Int, duration: Int) -> Command { dot(0, 0, due, duration) }
 
 // Runs some frames, and returns whether each was behind, and its lag.
 fn reports(edit display: Display, frame_ends: [Int]) -> List<(Bool, Int)> {
@@ -29,14 +27,14 @@ fn reports(edit display: Display, frame_ends: [Int]) -> List<(Bool, Int)> {
 
 test "drawing is behind until two refresh periods after a late command ended" {
   var display = new_display()
-  display.submit([dot(0, 20_000_000)])
+  display.submit([work(0, 20_000_000)])
   expect reports(edit display, [16_666_667, 20_000_000, 53_333_333, 53_333_334, 53_333_335])
     == [(false, 16_666_667), (true, 20_000_000), (true, 0), (true, 0), (false, 0)]
 }
 
 test "a command that takes exactly one refresh puts no frame behind" {
   var display = new_display()
-  display.submit([dot(0, 16_666_667)])
+  display.submit([work(0, 16_666_667)])
   expect reports(edit display, [16_666_667, 20_000_000, 53_333_333, 53_333_334, 53_333_335])
     == [(false, 16_666_667), (false, 0), (false, 0), (false, 0), (false, 0)]
 }
@@ -44,7 +42,7 @@ test "a command that takes exactly one refresh puts no frame behind" {
 test "a command that's submitted late counts, even if it takes no time" {
   var display = new_display()
   expect reports(edit display, [100_000_000]) == [(false, 0)]
-  display.submit([Command { due: 0, action: Action.move.code(), x: 0, y: 0 }])
+  display.submit([move(0, 0)])
   expect reports(edit display, [110_000_000, 133_333_334, 140_000_000])
     == [(true, 100_000_000), (true, 0), (false, 0)]
 }
@@ -56,13 +54,7 @@ test "ten seconds of 20 ms pictures fall behind once, and stay behind" {
   for frame in 1..=10 * rate {
     until = frame * second / rate
     while due < until {
-      display.submit(List.filled_by(20, i => Command {
-        due,
-        action: Action.line.code(),
-        x: if i % 2 == 0 { 1000 } else { 0 },
-        y: 0,
-      }))
-
+      display.submit(sweeps(20, due))
       due = display.free_at().round_up(step)
     }
 
@@ -83,7 +75,7 @@ test "an overload never catches up, whatever its pictures, frames and refresh pe
     while due < until {
       length = period + any_size(edit rng, 1, 2 * period)
       cut = rng.below(length)
-      display.submit([dot(due, cut), dot(due, length - cut)])
+      display.submit([work(due, cut), work(due, length - cut)])
       due = display.free_at() + min(rng.below(2 * period), period)
     }
 
@@ -121,7 +113,7 @@ test "a frame is behind just when a list of every command says so" (
         due = wait.after(last.due, period)
         start = max(due, max(last.end, now))
         end = length.after(start, period)
-        display.submit([dot(due, end - start)])
+        display.submit([work(due, end - start)])
         jobs.push(Job { due, end })
       }
       :advance(length) => {
@@ -141,7 +133,7 @@ test "the shortest and the longest refresh periods are held for two periods too"
   last = Int.max_value()
   period = each(1, last / 3 - 1, last / 3 + 1, last / 2, last / 2 + 1, last - 3)
   var display = new_display(period)
-  display.submit([dot(0, period + 1)])
+  display.submit([work(0, period + 1)])
 
   // A frame that begins here is the last one that's behind, or else the last of the clock.
   begins = Int(min(3 * i128(period), last - 1))

@@ -3,8 +3,9 @@
 
 import ../phosphor { Display }
 import ../src/settings { Settings }
-import ../src/stroke { Action, Command }
-import ./helpers { light_across_line, small, whole_image }
+import ../src/stroke { Command }
+import ./helpers/commands { line, move }
+import ./helpers/displays { light_across_line, small, whole_image }
 
 const columns = 60
 const rows = 50
@@ -28,8 +29,8 @@ fn picture(duration: Int) -> List<Command> {
   for dash in 0..dashes {
     (x, y) = (i32(dash % columns * square + 2), i32(dash / columns * square + 2))
     intensity = intensity_of(dash)
-    commands.push(Command { due: 0, action: Action.move.code(), x, y })
-    commands.push(Command { due: 0, action: Action.line.code(), x: x + 1, y, intensity, duration })
+    commands.push(move(x, y))
+    commands.push(line(x + 1, y, 0, duration, intensity))
   }
 
   commands

@@ -2,8 +2,8 @@
 
 import ../phosphor { Display }
 import ../src/settings { Glow, Settings }
-import ../src/stroke { Action, Command }
-import ./helpers { height, level_line, small, whole_image, width }
+import ./helpers/commands { dot, level_line, line }
+import ./helpers/displays { height, small, whole_image, width }
 
 // No two of its levels are the same, so none can be left out or taken for another.
 const tinted = Settings {
@@ -16,10 +16,7 @@ const tinted = Settings {
 fn with_picture(settings: Settings) -> Display {
   var display = Display.new(settings)
   display.submit(level_line(5))
-  display.submit([
-    Command { due: 0, action: Action.dot.code(), x: 0, y: 23, duration: 200 },
-    Command { due: 0, action: Action.line.code(), x: 31, y: 0, intensity: 90 },
-  ])
+  display.submit([dot(0, 23, duration: 200), line(31, 0, intensity: 90)])
   _ = display.advance(1000)
   display
 }

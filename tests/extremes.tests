@@ -3,7 +3,8 @@
 import ../phosphor { Display }
 import ../src/settings { BadSetting, Glow, Settings }
 import ../src/stroke { Action, Command }
-import ./helpers { black, small }
+import ./helpers/commands { command_to, dot, line, move }
+import ./helpers/displays { black, small }
 
 type Side = Int where 1 <= it <= 12
 type Positive = Int where it >= 1
@@ -49,11 +50,11 @@ test "light stays finite and never negative, on any display" (tube: Tube, calls:
   for call in calls {
     match call {
       // These may be refused, and the display has to carry on.
-      :submit(action, command) => display.submit([
-        Command { ..command, action: action.code() },
+      :submit(action, Command { x, y, due, duration, intensity, .. }) => display.submit([
+        command_to(action, x, y, due, duration, intensity),
       ]) catch _ {}
       :advance(until) => _ = display.advance(until) catch :not_later {}
-      :set_speeds(draw, move) => display.set_speeds(draw, move) catch _ {}
+      :set_speeds(draw_speed, move_speed) => display.set_speeds(draw_speed, move_speed) catch _ {}
     }
 
     expect has_sound_light(display, tube.image.0 * tube.image.1)
@@ -76,7 +77,7 @@ test "light stays finite as a dot is plotted at ever higher speeds, up to the hi
   var display = Display.new(Settings { ..small, image_width: 1, image_height: 1, brightness: 1e30 })
   var speed = 1
   while refusal(() => display.set_speeds(speed, speed)) is none {
-    display.submit([Command { due: 0, action: Action.dot.code(), x: 16, y: 12, duration: 10_000 }])
+    display.submit([dot(16, 12, duration: 10_000)])
     _ = display.advance(display.free_at() - 1)
     _ = display.advance(display.free_at())
     expect has_sound_light(display, 1)
@@ -98,9 +99,9 @@ test "the longest and slowest line is drawn at the highest magnification" {
   })
 
   (low, high) = (i32.min_value(), i32.max_value())
-  display.submit([Command { due: 0, action: Action.move.code(), x: low, y: low }])
+  display.submit([move(low, low)])
   duration = Int.max_value() - display.free_at()
-  display.submit([Command { due: 0, action: Action.line.code(), x: high, y: high, duration }])
+  display.submit([line(high, high, duration: duration)])
 
   expect display.advance(Int.max_value()).finished == 2
   var image = List.filled(16_384, black)

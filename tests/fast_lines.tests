@@ -4,18 +4,18 @@ import random { Rng }
 import ../phosphor { Display }
 import ../src/settings { Settings }
 import ../src/stroke { Action, Command }
-import ./helpers { any_size, light_across_line, photograph, small, whole_image }
+import ./helpers/commands { command_to, line, move, second }
+import ./helpers/displays { any_size, light_across_line, photograph, small, whole_image }
 
-const second = 1_000_000_000
 const square = Settings { image_width: 64, image_height: 64, grid_width: 64, grid_height: 64 }
 
 // Goes from (10, 10) to (50, 10) in equal lines, or to (50, 50) if it has a slope of 1.
 fn stroke(lines: Size, slope: Int = 0, duration: Int = 0) -> List<Command> {
-  var commands: List<Command> = [Command { due: 0, action: Action.move.code(), x: 10, y: 10 }]
-  for line in 1..=lines {
-    way = 40 * line / lines
+  var commands: List<Command> = [move(10, 10)]
+  for i in 1..=lines {
+    way = 40 * i / lines
     (x, y) = (i32(10 + way), i32(10 + slope * way))
-    commands.push(Command { due: 0, action: Action.line.code(), x, y, duration })
+    commands.push(line(x, y, duration: duration))
   }
 
   commands
@@ -90,7 +90,7 @@ test "a straight stroke gives the light of its length, however it's cut, at any 
   for i, way in [-reach] + cuts + [reach] {
     (x, y) = (i32(16 + way * across), i32(12 + way * up))
     action = if i == 0 { Action.move } else { :line }
-    commands.push(Command { due: 0, action: action.code(), x, y })
+    commands.push(command_to(action, x, y))
   }
 
   length = F64(2 * reach) * F64(across).hypot(F64(up))
@@ -126,10 +126,7 @@ test "a line gives the light of its exact time or its duration, and a dot of its
   for action in [Action.line, :dot] {
     time = if action is :dot { F64(duration) } else { max(exact, F64(duration)) }
     expected = time * F64(speed) / F64(second) * F64(intensity) / 255.0
-    commands = [
-      Command { due: 0, action: Action.move.code(), x: 16, y: 12 },
-      Command { due: 0, action: action.code(), x, y, intensity, duration },
-    ]
+    commands = [move(16, 12), command_to(action, x, y, 0, duration, intensity)]
 
     // A glow below 1e-12 may be dropped, which shows in a brief dot on the slowest beams.
     expect light_in_units(edit rng, speed, commands).is_near(expected, 1e-6 * expected + 1e-13)
@@ -143,10 +140,7 @@ test "the longest line has its true light where it crosses the screen, at any sp
     move_speed: Int.max_value(),
   })
 
-  display.submit([
-    Command { due: 0, action: Action.move.code(), x: i32.min_value(), y: 5 },
-    Command { due: 0, action: Action.line.code(), x: i32.max_value(), y: 5 },
-  ])
+  display.submit([move(i32.min_value(), 5), line(i32.max_value(), 5)])
 
   until = display.free_at() + 2000
   photo = photograph(edit display, until)

@@ -4,12 +4,10 @@
 import random { Rng }
 import ../phosphor { Display }
 import ../src/settings { Glow, Settings }
-import ../src/stroke { Action, Command }
+import ../src/stroke { Action }
 import ../src/travel { Point }
-import ./helpers { any_size, bell_area, small, whole_image }
-
-const millisecond = 1_000_000
-const second = 1_000_000_000
+import ./helpers/commands { command_to, millisecond, move, second }
+import ./helpers/displays { any_size, bell_area, small, whole_image }
 
 // The beam shines from `start` for `duration`. It's a dot if `from` and `to` are the same.
 data Scene {
@@ -93,16 +91,9 @@ data Comparison { end: Int, lit: Int, decay: F64, error: F64 }
 
 fn Scene.compare(self, frame_ends: [Int]) -> List<Comparison> {
   var display = Display.new(@settings), comparisons = List<Comparison>(), now = 0
-  display.submit([
-    Command { due: 0, action: Action.move.code(), x: @from.x, y: @from.y },
-    Command {
-      due: @start,
-      action: if @from == @to { Action.dot.code() } else { Action.line.code() },
-      x: @to.x,
-      y: @to.y,
-      duration: if @is_at_full_speed { 0 } else { @duration },
-    },
-  ])
+  action = if @from == @to { Action.dot } else { :line }
+  duration = if @is_at_full_speed { 0 } else { @duration }
+  display.submit([move(@from.x, @from.y), command_to(action, @to.x, @to.y, @start, duration)])
   expect display.free_at() == @start + @duration
 
   dark = List.filled(@settings.image_width * @settings.image_height, 0.0)

@@ -1,7 +1,8 @@
 import ../phosphor { Display }
 import ../src/settings { Settings }
 import ../src/stroke { Action, Command }
-import ./helpers { Photo, black, level_line, light_across_line, photograph, small, whole_image }
+import ./helpers/commands { command_to, dot, level_line, line, move }
+import ./helpers/displays { Photo, black, light_across_line, photograph, small, whole_image }
 
 fn first_frame(commands: [Command]) -> Photo {
   var display = Display.new(small)
@@ -20,29 +21,20 @@ test "a line is even, and has the brightness and width that the settings give" {
 
 test "a beam that's switched off leaves no light" (targets: List<(i8, i8, u8)>) {
   (action, intensity) = each((Action.move, u8(255)), (Action.line, u8(0)), (Action.dot, u8(0)))
-  commands = targets.map(((x, y, duration)) => Command {
-    due: 0,
-    action: action.code(),
-    x,
-    y,
-    intensity,
-    duration,
-  })
-
+  commands = targets.map(((x, y, duration)) => command_to(action, x, y, 0, duration, intensity))
   expect first_frame(commands).pixels.all(light => light == black)
 }
 
 test "the way to a dot is dark" {
-  photo = first_frame([Command { due: 0, action: Action.dot.code(), x: 20, y: 20, duration: 30 }])
+  photo = first_frame([dot(20, 20, duration: 30)])
   expect photo.at(20, 20).red > 1.0
   for i in 0..=16 { expect photo.at(i, i) == black }
 }
 
 test "a line is brighter if it's stronger, slower or drawn twice" {
-  [move, line] = level_line(5) else panic("a line has two commands")
-  expect first_frame([move, Command { ..line, intensity: 51 }]).at(16, 5).red.is_near(0.2, 0.001)
-  expect first_frame([move, Command { ..line, duration: 480 }]).at(16, 5).red.is_near(2.0, 0.01)
-  expect first_frame([move, line, move, line]).at(16, 5).red.is_near(2.0, 0.01)
+  expect first_frame([move(4, 5), line(28, 5, intensity: 51)]).at(16, 5).red.is_near(0.2, 0.001)
+  expect first_frame([move(4, 5), line(28, 5, duration: 480)]).at(16, 5).red.is_near(2.0, 0.01)
+  expect first_frame(level_line(5) + level_line(5)).at(16, 5).red.is_near(2.0, 0.01)
 }
 
 test "the fast glow is gone while the slow one trails" {
@@ -73,8 +65,8 @@ test "a line that's refreshed builds up to its full afterglow" {
 fn flashes(lines: Int) -> Text {
   var display = Display.new(small), marks = ""
   for refresh in 0..12 {
-    for line in 0..lines {
-      display.submit(level_line(if line == 0 { 5 } else { 12 }, due: refresh * 1000))
+    for i in 0..lines {
+      display.submit(level_line(if i == 0 { 5 } else { 12 }, due: refresh * 1000))
     }
 
     marks.push(
@@ -93,7 +85,7 @@ test "a simple picture is steady, and one that's too complex flickers" {
 
 test "each line of a picture that takes many refreshes gives all of its light" {
   var display = Display.new(small), totals = [F32(0); 4]
-  for line in 0..40 { display.submit(level_line(i32(3 + line % 4 * 5))) }
+  for i in 0..40 { display.submit(level_line(i32(3 + i % 4 * 5))) }
   for frame in 1..=13 {
     photo = photograph(edit display, frame * 1000)
     for row in 0..4 { totals[row] += photo.at(16, 3 + row * 5).red }
@@ -111,9 +103,9 @@ test "a frame shows only as much of a line as has been drawn" {
 
 test "a line from far off the screen is drawn where it crosses" {
   var display = Display.new(small)
-  display.submit([Command { due: 0, action: Action.move.code(), x: i32.min_value(), y: 5 }])
+  display.submit([move(i32.min_value(), 5)])
   reaches_screen = display.free_at() + 10 * (1 << 31)
-  display.submit([Command { due: 0, action: Action.line.code(), x: i32.max_value(), y: 5 }])
+  display.submit([line(i32.max_value(), 5)])
 
   expect photograph(edit display, reaches_screen - 100).pixels.all(light => light == black)
   photo = photograph(edit display, reaches_screen + 900)
@@ -152,7 +144,7 @@ test "a line's total light follows the spot's width, even one that's far narrowe
 
 test "a narrow spot is widened to about 1.4 pixels" {
   var display = Display.new(Settings { ..small, spot_width: each(0.001, 1.4) })
-  display.submit([Command { due: 0, action: Action.dot.code(), x: 9, y: 9, duration: 100 }])
+  display.submit([dot(9, 9, duration: 100)])
   photo = photograph(edit display, 1000)
 
   // A Gaussian that's 1.41 wide at half of its peak is down to a quarter, 1 from its center.
@@ -163,9 +155,8 @@ test "a narrow spot is widened to about 1.4 pixels" {
 
 // The levels are the integral of the spot along each line.
 test "a very short line is as spread out as a moving spot would leave it" {
-  move = Command { due: 0, action: Action.move.code(), x: 5, y: 5 }
   for (x, level) in [(i32(6), F32(0.3805)), (i32(7), F32(0.4907))] {
-    photo = first_frame([move, Command { due: 0, action: Action.line.code(), x, y: 5 }])
+    photo = first_frame([move(5, 5), line(x, 5)])
     expect photo.at(5, 5).red.is_near(level, 0.005)
   }
 }

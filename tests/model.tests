@@ -6,9 +6,9 @@ import ../phosphor { Display }
 import ../src/screen { Light }
 import ../src/settings { Glow, Settings }
 import ../src/stroke { Action, Command }
-import ../src/travel { nanoseconds_per_second }
-import ./helpers {
-  Photo, any_size, height, photograph, shown_light, small, whole_image, width, window,
+import ./helpers/commands { action_of, command_to, line, move, second }
+import ./helpers/displays {
+  any_size, height, photograph, shown_light, small, whole_image, width, window,
 }
 
 // The library drops a glow once it has faded below this, so that the screen gets back to black.
@@ -43,7 +43,7 @@ fn commands_for(drawing: Drawing) -> List<Command> {
   var commands = List<Command>(), due = 0
   for Step { wait, action, x, y, intensity, duration, .. } in drawing {
     due += wait
-    commands.push(Command { due, action: action.code(), x: i32(x), y: i32(y), intensity, duration })
+    commands.push(command_to(action, i32(x), i32(y), due, duration, intensity))
   }
 
   commands
@@ -56,7 +56,7 @@ fn submit_drawing(edit display: Display, drawing: Drawing) {
   for i, step in drawing {
     (lit, dark) = step.change else continue
     display.submit(commands[submitted..i])
-    display.set_speeds(nanoseconds_per_second / lit.draw, nanoseconds_per_second / dark.move)
+    display.set_speeds(second / lit.draw, second / dark.move)
     submitted = i
   }
 
@@ -78,20 +78,20 @@ fn plain_path(drawing: Drawing) -> (List<Tick>, List<Int>) {
     while ticks.size < command.due { ticks.push(Tick {}) }
 
     (across, up) = (F64(command.x) - x, F64(command.y) - y)
-    time_per_unit = F64(if command.kind() == :line { lit.draw } else { dark.move })
-    var time = if command.kind() == :dot { 0 } else { command.duration }
+    time_per_unit = F64(if action_of(command) == :line { lit.draw } else { dark.move })
+    var time = if action_of(command) == :dot { 0 } else { command.duration }
     exact_time = max(F64(time), (across * across + up * up).sqrt() * time_per_unit)
     while F64(time) < exact_time { time += 1 }
 
     for tick in 0..time {
       way = (F64(tick) + 0.5) / F64(time)
-      strength = if command.kind() == :line { power } else { 0.0 }
+      strength = if action_of(command) == :line { power } else { 0.0 }
       intensity = strength * exact_time / F64(time)
       ticks.push(Tick { x: x + way * across, y: y + way * up, intensity })
     }
 
     (x, y) = (F64(command.x), F64(command.y))
-    if command.kind() == :dot {
+    if action_of(command) == :dot {
       ticks.grow_by(command.duration, Tick { x, y, intensity: power })
     }
 
@@ -263,7 +263,7 @@ test "after a change, a picture takes the time and adds the light that it would 
   // The earlier drawing may still be going on. It leaves the beam where a new one starts.
   var changed = Display.new(small)
   submit_drawing(edit changed, earlier)
-  changed.submit([Command { due: changed.free_at(), action: Action.move.code(), x: 0, y: 0 }])
+  changed.submit([move(0, 0, due: changed.free_at())])
   _ = changed.advance(now)
   var unchanged = copy changed, made = Display.new(Settings { ..small, draw_speed, move_speed })
   changed.set_speeds(draw_speed, move_speed)
@@ -289,7 +289,6 @@ test "after a change, a picture takes the time and adds the light that it would 
 
 // The fast and the slow light of each pixel over one second, in which three lines are drawn.
 fn light_of_a_second(frames: Int, slow_decay: Int) -> List<(F64, F64)> {
-  second = 1_000_000_000
   settings = Settings {
     image_width: 4,
     image_height: 4,
@@ -299,9 +298,9 @@ fn light_of_a_second(frames: Int, slow_decay: Int) -> List<(F64, F64)> {
 
   var display = Display.new(settings), sums = List.filled(16, (0.0, 0.0)), now = 0
   display.submit([
-    Command { due: 0, action: Action.line.code(), x: 1000, y: 900 },
-    Command { due: 0, action: Action.line.code(), x: 100, y: 800, duration: second / 3 },
-    Command { due: second / 2, action: Action.line.code(), x: 900, y: 50 },
+    line(1000, 900),
+    line(100, 800, duration: second / 3),
+    line(900, 50, due: second / 2),
   ])
 
   for frame in 1..=frames {

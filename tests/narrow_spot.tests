@@ -2,18 +2,15 @@
 
 import ../phosphor { Display }
 import ../src/settings { Glow, Settings }
-import ../src/stroke { Action, Command }
-import ./helpers { small, whole_image }
+import ./helpers/commands { line, move }
+import ./helpers/displays { small, whole_image }
 
 // Draws a level line in one refresh, and returns the share of `brightness` in its brightest pixel.
 // The glow is so short that the refresh has all of its light.
 fn share_in_middle(settings: Settings, y: i32) -> F64 {
   flash = Settings { ..settings, fast: Glow { ..small.fast, decay: 1 }, slow: small.slow }
   var display = Display.new(flash)
-  display.submit([
-    Command { due: 0, action: Action.move.code(), x: 0, y },
-    Command { due: 0, action: Action.line.code(), x: settings.grid_width, y },
-  ])
+  display.submit([move(0, y), line(settings.grid_width, y)])
   _ = display.advance(settings.refresh_period)
 
   image = whole_image(display, flash)

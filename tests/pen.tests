@@ -3,23 +3,11 @@
 import ../phosphor { Display }
 import ../src/pen { Hit }
 import ../src/settings { Settings }
-import ../src/stroke { Action, Command }
-import ./helpers { last_hits, no_hit }
-
-const millisecond = 1_000_000
-
-fn move(x: i32, y: i32) -> Command { Command { due: 0, action: Action.move.code(), x, y } }
-fn line(x: i32, y: i32) -> Command { Command { due: 0, action: Action.line.code(), x, y } }
-
-fn dot(x: i32, y: i32, duration: Int = 1000) -> Command {
-  Command { due: 0, action: Action.dot.code(), x, y, duration }
-}
+import ../src/stroke { Command }
+import ./helpers/commands { dot, line, millisecond, move, stroke_hit, sweeps, the_stroke }
+import ./helpers/displays { last_hits, no_hit }
 
 fn hit(number: Int, time: Int, x: i32, y: i32) -> Hit { Hit { number, time, x, y } }
-
-// Its move ends at 35,356.
-const the_stroke: List<Command> = [move(100, 100), line(900, 100)]
-const stroke_hit = hit(1, 425_356, 490, 100)
 
 // The image's size makes no difference to the pen, so it's a small one.
 const defaults = Settings { image_width: 8, image_height: 8 }
@@ -79,20 +67,20 @@ test "a lifted pen sees nothing, and a held one doesn't see afterglow" {
 }
 
 test "only a lit beam is seen" {
-  for dark in [Command { ..line(900, 100), intensity: 0 }, move(900, 100), dot(900, 100)] {
+  for dark in [line(900, 100, intensity: 0), move(900, 100), dot(900, 100)] {
     expect one_frame(500, 100, [move(100, 100), dark]) == []
   }
 
-  faint = Command { ..line(900, 100), intensity: 1 }
+  faint = line(900, 100, intensity: 1)
   expect one_frame(500, 100, [move(100, 100), faint]) == [stroke_hit]
   expect one_frame(500, 100, [dot(500, 100)]) == [hit(0, 127_476, 500, 100)]
   expect one_frame(500, 100, [dot(500, 100, duration: 0)]) == []
-  expect one_frame(0, 0, [line(0, 0), Command { ..line(0, 0), duration: 1 }]) == [hit(1, 0, 0, 0)]
+  expect one_frame(0, 0, [line(0, 0), line(0, 0, duration: 1)]) == [hit(1, 0, 0, 0)]
 }
 
 test "a pen that's moved onto a slow line sees it at once, and only once" {
   var display = Display.new(defaults)
-  display.submit([move(0, 0), Command { ..line(1000, 0), duration: 100 * millisecond }])
+  display.submit([move(0, 0), line(1000, 0, duration: 100 * millisecond)])
   expect frame(edit display, 10 * millisecond) == []
   display.hold_pen(50, 0, 10)
   expect frame(edit display, 20 * millisecond) == []
@@ -105,8 +93,7 @@ test "a pen that's moved onto a slow line sees it at once, and only once" {
 }
 
 test "hits are numbered over the display's life, and refusals change nothing" {
-  var display =
-    with_pen(500, 0, List.filled_by(40, k => line(if k % 2 == 0 { 1000 } else { 0 }, 0)))
+  var display = with_pen(500, 0, sweeps(40))
   hits = List.filled_by(
     40,
     k => hit(k, k * millisecond + 490_000, if k % 2 == 0 { 490 } else { 510 }, 0),
@@ -131,13 +118,13 @@ test "hits are numbered over the display's life, and refusals change nothing" {
 
 test "asking ahead passes over commands that are earlier, finished or not seen" {
   var display = with_pen(0, 0, [dot(0, 0), dot(1, 0), dot(99, 0), move(0, 0), dot(2, 0)])
-  (second, last) = (hit(1, 1250, 1, 0), hit(4, 53_000, 2, 0))
-  expect display.next_hit(1) == second and display.next_hit(2) == last
+  (near, last) = (hit(1, 1250, 1, 0), hit(4, 53_000, 2, 0))
+  expect display.next_hit(1) == near and display.next_hit(2) == last
 
   expect frame(edit display, 1100) == [hit(0, 0, 0, 0)]
-  expect display.next_hit(each(Int.min_value(), 0, 1)) == second
+  expect display.next_hit(each(Int.min_value(), 0, 1)) == near
   expect display.next_hit(4) == last and display.next_hit(5) is none
-  expect frame(edit display, millisecond) == [second, last]
+  expect frame(edit display, millisecond) == [near, last]
   expect display.next_hit(0) is none
 }
 

@@ -6,7 +6,8 @@ import ../phosphor { Display }
 import ../src/pen { Hit }
 import ../src/settings { Settings }
 import ../src/stroke { Action, Command }
-import ./helpers { any_size, last_hits, whole_image }
+import ./helpers/commands { action_of, command_to }
+import ./helpers/displays { any_size, last_hits, whole_image }
 
 fn wide(number: i128) -> Integer { Integer.from_i128(number) }
 
@@ -111,13 +112,13 @@ fn Session.submit(edit self, command: Command) {
   @display.submit([command])
   to = (i128(command.x), i128(command.y))
   end = @penless.free_at()
-  path = if command.kind() == :dot {
+  path = if action_of(command) == :dot {
     Path { from: to, to, start: end - command.duration, end }
   } else {
     Path { from: @position, to, start, end }
   }
 
-  is_lit = command.kind() != :move and command.intensity > 0 and path.start < end
+  is_lit = action_of(command) != :move and command.intensity > 0 and path.start < end
   @unseen.push(if is_lit { path } else { none })
   @position = to
 }
@@ -184,14 +185,9 @@ fn small_session(edit rng: Rng) -> Session {
 }
 
 fn small_command(edit rng: Rng, due: Int) -> Command {
-  Command {
-    due,
-    action: any_action(edit rng).code(),
-    x: nearby(edit rng),
-    y: nearby(edit rng),
-    intensity: u8(rng.below(8)),
-    duration: rng.below(3) * rng.below(12),
-  }
+  (action, x, y) = (any_action(edit rng), nearby(edit rng), nearby(edit rng))
+  intensity = u8(rng.below(8))
+  command_to(action, x, y, due, rng.below(3) * rng.below(12), intensity)
 }
 
 fn small_pen(edit rng: Rng) -> Circle {
@@ -286,13 +282,7 @@ test "hits are exact for any coordinate, radius, time and speed" (seed: u64) {
     for _ in 0..3 {
       (x, y) = (far(edit rng), far(edit rng))
       duration = if rng.below(4) == 0 { rng.below(most) } else { any_size(edit rng, 1, most) - 1 }
-      session.submit(Command {
-        due: session.now,
-        action: any_action(edit rng).code(),
-        x,
-        y,
-        duration,
-      })
+      session.submit(command_to(any_action(edit rng), x, y, session.now, duration))
 
       path = (session.unseen.last() else none) else continue
       while session.now < path.end {

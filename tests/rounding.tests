@@ -3,10 +3,9 @@
 import random
 import ../phosphor { Display }
 import ../src/settings { Glow, Settings }
-import ../src/stroke { Action, Command }
-import ./helpers { any_size, small, whole_image }
-
-const second = 1_000_000_000
+import ../src/stroke { Command }
+import ./helpers/commands { dot, second }
+import ./helpers/displays { any_size, small, whole_image }
 
 // It's bright enough to show even the longest glow.
 const one_pixel = Settings { ..small, image_width: 1, image_height: 1, brightness: 1e17 }
@@ -20,7 +19,7 @@ fn display_with_decay(decay: Int) -> Display {
 }
 
 fn dots(count: Size, duration: Int) -> List<Command> {
-  List.filled(count, Command { due: 0, action: Action.dot.code(), x: 0, y: 0, duration })
+  List.filled(count, dot(0, 0, duration: duration))
 }
 
 // Runs even frames from `start` to `end`, and returns the average light of both glows together.

@@ -5,32 +5,13 @@ import ../src/beam { BadCommand }
 import ../src/pen { Hit }
 import ../src/screen { Light }
 import ../src/settings { Settings }
-import ../src/stroke { Action, Command }
-import ./helpers { last_hits, whole_image }
+import ../src/stroke { Command }
+import ./helpers/commands { dot, line, millisecond, move, stroke_hit, sweeps, the_stroke }
+import ./helpers/displays { last_hits, whole_image }
 
-const millisecond = 1_000_000
 const defaults = Settings {}
 
-fn move(x: i32, y: i32, due: Int = 0) -> Command {
-  Command { due, action: Action.move.code(), x, y }
-}
-
-fn line(x: i32, y: i32, due: Int = 0) -> Command {
-  Command { due, action: Action.line.code(), x, y }
-}
-
-const the_stroke: List<Command> = [move(100, 100), line(900, 100)]
-
-const the_dot: List<Command> = [
-  Command { due: 0, action: Action.dot.code(), x: 500, y: 500, duration: 1000 },
-]
-
-// At the default speeds.
-const stroke_hit = Hit { number: 1, time: 425_356, x: 490, y: 100 }
-
-fn sweeps(due: Int) -> List<Command> {
-  List.filled_by(40, i => line(if i % 2 == 0 { 1000 } else { 0 }, 0, due))
-}
+const the_dot: List<Command> = [dot(500, 500, duration: 1000)]
 
 // Runs a frame, and returns its image.
 fn frame(edit display: Display, until: Int) -> List<Light> {
@@ -83,13 +64,13 @@ test "the glow fades as if there had been no change" {
 
 test "a faster beam keeps up with a picture that was behind" {
   var display = Display.new(defaults)
-  display.submit(sweeps(0))
+  display.submit(sweeps(40))
   expect display.advance(100 * millisecond)
     == Report { finished: 40, pending: 0, lag: 40 * millisecond, is_behind: true }
   _ = display.advance(200 * millisecond)
 
   display.set_speeds(4_000_000, 4_000_000)
-  display.submit(sweeps(200 * millisecond))
+  display.submit(sweeps(40, due: 200 * millisecond))
   expect display.advance(300 * millisecond)
     == Report { finished: 40, pending: 0, lag: 10 * millisecond, is_behind: false }
 }
@@ -111,7 +92,7 @@ test "a line takes its duration, unless the new speed needs longer" {
   (draw_speed, end) = each((4_000_000, 5 * millisecond), (100_000, 8 * millisecond))
   var display = Display.new(defaults)
   display.set_speeds(draw_speed, 4_000_000)
-  display.submit([Command { ..line(800, 0), duration: 5 * millisecond }])
+  display.submit([line(800, 0, duration: 5 * millisecond)])
   expect display.free_at() == end
 }
 

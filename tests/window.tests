@@ -2,10 +2,8 @@
 
 import ../phosphor { Display }
 import ../src/settings { Glow, Settings }
-import ../src/stroke { Action, Command }
-import ./helpers { shown_light, window }
-
-const second = 1_000_000_000
+import ./helpers/commands { line, move, second }
+import ./helpers/displays { shown_light, window }
 
 const short_green = Settings {
   image_width: 64,
@@ -21,10 +19,7 @@ const short_green = Settings {
 fn average_green(settings: Settings, frame_rate: Int) -> F64 {
   var display = Display.new(settings), total = 0.0
   for due in 0..8 * second by settings.refresh_period {
-    display.submit([
-      Command { due, action: Action.move.code(), x: 4, y: 32 },
-      Command { due, action: Action.line.code(), x: 60, y: 32 },
-    ])
+    display.submit([move(4, 32, due), line(60, 32, due)])
   }
 
   for frame in 1..=8 * frame_rate {

@@ -1,11 +1,10 @@
 // A small display for tests to measure, with one pixel to each grid unit.
 
 import random { Rng }
-import ../phosphor { Display }
-import ../src/pen { Hit }
-import ../src/screen { Light }
-import ../src/settings { Glow, Settings }
-import ../src/stroke { Action, Command }
+import ../../phosphor { Display }
+import ../../src/pen { Hit }
+import ../../src/screen { Light }
+import ../../src/settings { Glow, Settings }
 
 pub const width = 32
 pub const height = 24
@@ -38,14 +37,6 @@ pub fn photograph(edit display: Display, until: Int) -> Photo {
 
 // The light at a place on the grid.
 pub fn Photo.at(self, x: Int, y: Int) -> Light { @pixels[(height - 1 - y) * width + x] }
-
-// A level line from x = 4 to 28, which takes 240 ns once the beam is there.
-pub fn level_line(y: i32, due: Int = 0) -> List<Command> {
-  [
-    Command { due, action: Action.move.code(), x: 4, y },
-    Command { due, action: Action.line.code(), x: 28, y },
-  ]
-}
 
 // The latest frame of a display of any size, row by row from the top.
 pub fn whole_image(display: Display, settings: Settings) -> List<Light> {
