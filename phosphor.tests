@@ -1,20 +1,16 @@
 import ./src/settings { Glow }
 import ./tests/helpers/commands { millisecond, sweeps }
-
-// These tests don't look at the image, so it's a small one.
-fn new_display(settings: Settings = Settings {}) -> Display {
-  Display.new(Settings { ..settings, image_width: 8, image_height: 8 })
-}
+import ./tests/helpers/displays { black, tiny }
 
 test "a picture that takes exactly one refresh isn't behind" {
-  var display = new_display(Settings { refresh_period: 10 * millisecond })
+  var display = Display.new(Settings { ..tiny, refresh_period: 10 * millisecond })
   display.submit(sweeps(10, 0))
   expect display.advance(16 * millisecond)
     == Report { finished: 10, pending: 0, lag: 10 * millisecond, is_behind: false }
 }
 
 test "a longer picture is behind from its deadline until two refreshes after it's finished" {
-  var display = new_display(Settings { refresh_period: 25 * millisecond })
+  var display = Display.new(Settings { ..tiny, refresh_period: 25 * millisecond })
   display.submit(sweeps(30, 0))
   expect display.free_at() == 30 * millisecond
 
@@ -32,14 +28,14 @@ test "a longer picture is behind from its deadline until two refreshes after it'
 }
 
 test "commands that aren't due yet are pending, and not behind" {
-  var display = new_display()
+  var display = Display.new(tiny)
   display.submit(sweeps(100, 900 * millisecond))
   expect display.advance(800 * millisecond)
     == Report { finished: 0, pending: 100, lag: 0, is_behind: false }
 }
 
 test "a command that's submitted long after it was due is behind" {
-  var display = new_display()
+  var display = Display.new(tiny)
   _ = display.advance(100 * millisecond)
   display.submit(sweeps(1, 0))
   expect display.advance(110 * millisecond)
@@ -47,7 +43,7 @@ test "a command that's submitted long after it was due is behind" {
 }
 
 test "the beam is free when its work is done, and never in the past" {
-  var display = new_display()
+  var display = Display.new(tiny)
   expect display.free_at() == 0
   _ = display.advance(5 * millisecond)
   expect display.free_at() == 5 * millisecond
@@ -63,34 +59,34 @@ test "the beam is free when its work is done, and never in the past" {
 }
 
 test "time only goes forward" {
-  var display = new_display()
+  var display = Display.new(tiny)
   _ = display.advance(5)
   expect display.advance(each(5, 4, -1, Int.min_value())) fails :not_later
 }
 
 test "bad settings are refused by name" {
-  expect new_display(Settings { draw_speed: 0 }) fails :speed
-  expect new_display(Settings { move_speed: -1 }) fails :speed
-  expect new_display(Settings { refresh_period: 0 }) fails :refresh_period
+  expect Display.new(Settings { ..tiny, draw_speed: 0 }) fails :speed
+  expect Display.new(Settings { ..tiny, move_speed: -1 }) fails :speed
+  expect Display.new(Settings { ..tiny, refresh_period: 0 }) fails :refresh_period
   expect Display.new(Settings { image_width: 0 }) fails :image_size
   expect Display.new(Settings { image_height: 16_385 }) fails :image_size
-  expect new_display(Settings { grid_height: 0 }) fails :grid_size
+  expect Display.new(Settings { ..tiny, grid_height: 0 }) fails :grid_size
   for spot_width in [0.0, 1025.0, F64.nan()] {
-    expect new_display(Settings { spot_width }) fails :spot_width
+    expect Display.new(Settings { ..tiny, spot_width }) fails :spot_width
   }
 
   for brightness in [-1.0, F64.nan()] {
-    expect new_display(Settings { brightness }) fails :brightness
+    expect Display.new(Settings { ..tiny, brightness }) fails :brightness
   }
 
   for brightness in [1e30, F64.infinity()] {
-    expect new_display(Settings { brightness }) fails :too_bright
+    expect Display.new(Settings { ..tiny, brightness }) fails :too_bright
   }
 
   glow = default_settings().slow
-  expect new_display(Settings { fast: Glow { ..glow, decay: 0 } }) fails :decay
+  expect Display.new(Settings { ..tiny, fast: Glow { ..glow, decay: 0 } }) fails :decay
   for blue in [F32(-0.1), 1.1, F32.nan()] {
-    expect new_display(Settings { slow: Glow { ..glow, blue } }) fails :color
+    expect Display.new(Settings { ..tiny, slow: Glow { ..glow, blue } }) fails :color
   }
 }
 
@@ -98,17 +94,17 @@ test "both sides and every color of both glows are checked" {
   side = each(0, 16_385)
   expect Display.new(Settings { image_width: side }) fails :image_size
   expect Display.new(Settings { image_height: side }) fails :image_size
-  expect new_display(Settings { grid_width: 0 }) fails :grid_size
+  expect Display.new(Settings { ..tiny, grid_width: 0 }) fails :grid_size
 
   (good, level) = (default_settings().slow, each(F32(-0.1), F32(1.1), F32.nan()))
-  expect new_display(Settings { slow: Glow { ..good, decay: 0 } }) fails :decay
+  expect Display.new(Settings { ..tiny, slow: Glow { ..good, decay: 0 } }) fails :decay
   for bad in [
     Glow { ..good, red: level },
     Glow { ..good, green: level },
     Glow { ..good, blue: level },
   ] {
-    expect new_display(Settings { fast: bad }) fails :color
-    expect new_display(Settings { slow: bad }) fails :color
+    expect Display.new(Settings { ..tiny, fast: bad }) fails :color
+    expect Display.new(Settings { ..tiny, slow: bad }) fails :color
   }
 }
 
@@ -128,7 +124,8 @@ test "settings at their limits are accepted" {
     slow: glow,
   }) succeeds
 
-  expect new_display(Settings {
+  expect Display.new(Settings {
+    ..tiny,
     brightness: 1e12,
     slow: Glow { ..glow, decay: Int.max_value() },
   }) succeeds
@@ -143,12 +140,12 @@ test "either glow alone can make a display too bright" {
 }
 
 test "a buffer that's too small is refused" {
-  var image = List.filled(63, Light { red: 0.0, green: 0.0, blue: 0.0 })
-  expect new_display().read_light(edit image) fails :too_small
+  var image = List.filled(63, black)
+  expect Display.new(tiny).read_light(edit image) fails :too_small
 
   var pixels = List.filled(78, u32(0))
-  expect new_display().read_pixels(edit pixels, 10) succeeds
-  expect new_display().read_pixels(edit pixels[..77], 10) fails :too_small
-  expect new_display().read_pixels(edit pixels, Int.max_value()) fails :too_small
-  expect new_display().read_pixels(edit pixels, 7) fails :rows_overlap
+  expect Display.new(tiny).read_pixels(edit pixels, 10) succeeds
+  expect Display.new(tiny).read_pixels(edit pixels[..77], 10) fails :too_small
+  expect Display.new(tiny).read_pixels(edit pixels, Int.max_value()) fails :too_small
+  expect Display.new(tiny).read_pixels(edit pixels, 7) fails :rows_overlap
 }

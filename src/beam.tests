@@ -55,7 +55,7 @@ test "a batch with a bad command is refused whole" {
     (line_to(1, due: 19), Reason.out_of_order),
     (line_to(1, due: Int.max_value()), Reason.past_end_of_clock),
   )
-  expect refusal(edit beam, [good, bad]) == BadCommand { index: 1, reason }
+  expect bad_command_in(edit beam, [good, bad]) == BadCommand { index: 1, reason }
   expect beam.run(100) == [(5, 10, 15)]
 }
 
@@ -65,7 +65,7 @@ test "a batch may use up the whole clock" {
   expect beam.free_at() == Int.max_value()
 }
 
-fn refusal(edit beam: Beam, commands: [Command]) -> BadCommand? {
+fn bad_command_in(edit beam: Beam, commands: [Command]) -> BadCommand? {
   beam.submit(commands) catch e { return e }
   none
 }

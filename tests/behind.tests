@@ -5,14 +5,8 @@ import ../phosphor { Display }
 import ../src/settings { Settings }
 import ../src/stroke { Command }
 import ./helpers/commands { dot, move, second, sweeps }
-import ./helpers/displays { any_size }
-
-const default_period = 16_666_667
-
-// These tests don't look at the image, so it's a small one.
-fn new_display(refresh_period: Int = default_period) -> Display {
-  Display.new(Settings { image_width: 1, image_height: 1, refresh_period })
-}
+import ./helpers/displays { tiny }
+import ./helpers/generated { any_size }
 
 // The beam is already at this dot, so it takes just its duration.
 fn work(due: Int, duration: Int) -> Command { dot(0, 0, due, duration) }
@@ -26,21 +20,21 @@ fn reports(edit display: Display, frame_ends: [Int]) -> List<(Bool, Int)> {
 }
 
 test "drawing is behind until two refresh periods after a late command ended" {
-  var display = new_display()
+  var display = Display.new(tiny)
   display.submit([work(0, 20_000_000)])
   expect reports(edit display, [16_666_667, 20_000_000, 53_333_333, 53_333_334, 53_333_335])
     == [(false, 16_666_667), (true, 20_000_000), (true, 0), (true, 0), (false, 0)]
 }
 
 test "a command that takes exactly one refresh puts no frame behind" {
-  var display = new_display()
+  var display = Display.new(tiny)
   display.submit([work(0, 16_666_667)])
   expect reports(edit display, [16_666_667, 20_000_000, 53_333_333, 53_333_334, 53_333_335])
     == [(false, 16_666_667), (false, 0), (false, 0), (false, 0), (false, 0)]
 }
 
 test "a command that's submitted late counts, even if it takes no time" {
-  var display = new_display()
+  var display = Display.new(tiny)
   expect reports(edit display, [100_000_000]) == [(false, 0)]
   display.submit([move(0, 0)])
   expect reports(edit display, [110_000_000, 133_333_334, 140_000_000])
@@ -49,8 +43,8 @@ test "a command that's submitted late counts, even if it takes no time" {
 
 test "ten seconds of 20 ms pictures fall behind once, and stay behind" {
   // Each picture is due as soon as the beam is free, or at the next refresh after that.
-  (rate, step) = (each(60, 144, 1000), each(1, default_period))
-  var display = new_display(), due = 0, was_behind = false, changes = 0
+  (rate, step) = (each(60, 144, 1000), each(1, tiny.refresh_period))
+  var display = Display.new(tiny), due = 0, was_behind = false, changes = 0
   for frame in 1..=10 * rate {
     until = frame * second / rate
     while due < until {
@@ -69,7 +63,7 @@ test "ten seconds of 20 ms pictures fall behind once, and stay behind" {
 test "an overload never catches up, whatever its pictures, frames and refresh period" (seed: u64) {
   var rng = random.new(seed)
   period = any_size(edit rng, 1, Int.max_value() / 1000)
-  var display = new_display(period), now = 0, due = 0
+  var display = Display.new(Settings { ..tiny, refresh_period: period }), now = 0, due = 0
   for _ in 0..200 {
     until = now + any_size(edit rng, period / 20 + 1, 2 * period)
     while due < until {
@@ -105,7 +99,9 @@ test "a frame is behind just when a list of every command says so" (
   period: Period,
   calls: List<Call>,
 ) {
-  var display = new_display(period), jobs = List<Job>(), now = 0
+  var display = Display.new(Settings { ..tiny, refresh_period: period })
+  var jobs = List<Job>()
+  var now = 0
   for call in calls {
     match call {
       :submit(wait, length) => {
@@ -132,7 +128,7 @@ test "a frame is behind just when a list of every command says so" (
 test "the shortest and the longest refresh periods are held for two periods too" {
   last = Int.max_value()
   period = each(1, last / 3 - 1, last / 3 + 1, last / 2, last / 2 + 1, last - 3)
-  var display = new_display(period)
+  var display = Display.new(Settings { ..tiny, refresh_period: period })
   display.submit([work(0, period + 1)])
 
   // A frame that begins here is the last one that's behind, or else the last of the clock.

@@ -5,7 +5,10 @@ import ../phosphor { Display }
 import ../src/settings { Settings }
 import ../src/stroke { Action, Command }
 import ./helpers/commands { command_to, line, move, second }
-import ./helpers/displays { any_size, light_across_line, photograph, small, whole_image }
+import ./helpers/displays {
+  image_of_frame, light_across_line, photograph, small, total_light, whole_image,
+}
+import ./helpers/generated { any_size }
 
 const square = Settings { image_width: 64, image_height: 64, grid_width: 64, grid_height: 64 }
 
@@ -29,8 +32,7 @@ fn first_second(draw_speed: Int, commands: [Command]) -> F64 {
 
 // Runs a frame on the square display, and adds up its image.
 fn frame_light(edit display: Display, until: Int) -> F64 {
-  _ = display.advance(until)
-  whole_image(display, square).sum(light => F64(light.red + light.green + light.blue))
+  total_light(image_of_frame(edit display, square, until))
 }
 
 // As a multiple of the light of one level line at the default speed.

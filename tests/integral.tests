@@ -7,7 +7,8 @@ import ../src/settings { Glow, Settings }
 import ../src/stroke { Action }
 import ../src/travel { Point }
 import ./helpers/commands { command_to, millisecond, move, second }
-import ./helpers/displays { any_size, bell_area, small, whole_image }
+import ./helpers/displays { bell_area, small, whole_image }
+import ./helpers/generated { any_size }
 
 // The beam shines from `start` for `duration`. It's a dot if `from` and `to` are the same.
 data Scene {

@@ -7,9 +7,8 @@ import ../src/screen { Light }
 import ../src/settings { Glow, Settings }
 import ../src/stroke { Action, Command }
 import ./helpers/commands { action_of, command_to, line, move, second }
-import ./helpers/displays {
-  any_size, height, photograph, shown_light, small, whole_image, width, window,
-}
+import ./helpers/displays { height, photograph, shown_light, small, whole_image, width, window }
+import ./helpers/generated { any_size }
 
 // The library drops a glow once it has faded below this, so that the screen gets back to black.
 const faintest = 1e-12

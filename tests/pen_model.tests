@@ -7,7 +7,8 @@ import ../src/pen { Hit }
 import ../src/settings { Settings }
 import ../src/stroke { Action, Command }
 import ./helpers/commands { action_of, command_to }
-import ./helpers/displays { any_size, last_hits, whole_image }
+import ./helpers/displays { last_hits, whole_image }
+import ./helpers/generated { any_size }
 
 fn wide(number: i128) -> Integer { Integer.from_i128(number) }
 

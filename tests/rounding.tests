@@ -5,7 +5,8 @@ import ../phosphor { Display }
 import ../src/settings { Glow, Settings }
 import ../src/stroke { Command }
 import ./helpers/commands { dot, second }
-import ./helpers/displays { any_size, small, whole_image }
+import ./helpers/displays { small, whole_image }
+import ./helpers/generated { any_size }
 
 // It's bright enough to show even the longest glow.
 const one_pixel = Settings { ..small, image_width: 1, image_height: 1, brightness: 1e17 }

@@ -7,25 +7,15 @@ import ../src/screen { Light }
 import ../src/settings { Settings }
 import ../src/stroke { Command }
 import ./helpers/commands { dot, line, millisecond, move, stroke_hit, sweeps, the_stroke }
-import ./helpers/displays { last_hits, whole_image }
+import ./helpers/displays { image_of_frame, last_hits, total_light, whole_image }
 
 const defaults = Settings {}
 
 const the_dot: List<Command> = [dot(500, 500, duration: 1000)]
 
-// Runs a frame, and returns its image.
-fn frame(edit display: Display, until: Int) -> List<Light> {
-  _ = display.advance(until)
-  whole_image(display, defaults)
-}
-
 fn long_exposure(take display: Display, drawing: [Command]) -> List<Light> {
   display.submit(drawing)
-  frame(edit display, 10_000 * millisecond)
-}
-
-fn total_light(image: [Light]) -> F64 {
-  image.sum(light => F64(light.red) + F64(light.green) + F64(light.blue))
+  image_of_frame(edit display, defaults, 10_000 * millisecond)
 }
 
 test "a new command is timed, and seen by the pen, at the new speeds" {
@@ -42,7 +32,7 @@ test "the last frame stays, and the clock, the pen and the numbers carry on" {
   var display = Display.new(defaults)
   display.hold_pen(500, 100, 10)
   display.submit(the_stroke)
-  image = frame(edit display, millisecond)
+  image = image_of_frame(edit display, defaults, millisecond)
   display.set_speeds(500_000, 1_000_000)
   expect whole_image(display, defaults) == image
   expect last_hits(display) == [stroke_hit]
@@ -59,7 +49,8 @@ test "the glow fades as if there had been no change" {
   _ = display.advance(millisecond)
   var unchanged = copy display
   display.set_speeds(4_000_000, 4_000_000)
-  expect frame(edit display, 17 * millisecond) == frame(edit unchanged, 17 * millisecond)
+  expect image_of_frame(edit display, defaults, 17 * millisecond)
+    == image_of_frame(edit unchanged, defaults, 17 * millisecond)
 }
 
 test "a faster beam keeps up with a picture that was behind" {
@@ -117,7 +108,8 @@ test "commands that were already submitted keep their time, their light and thei
   speed = each(1, Int.max_value())
   display.set_speeds(speed, speed)
   expect display.free_at() == unchanged.free_at()
-  expect frame(edit display, millisecond) == frame(edit unchanged, millisecond)
+  expect image_of_frame(edit display, defaults, millisecond)
+    == image_of_frame(edit unchanged, defaults, millisecond)
   expect last_hits(display) == [stroke_hit]
 }
 

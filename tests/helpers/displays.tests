@@ -1,11 +1,14 @@
-// A small display for tests to measure, with one pixel to each grid unit.
+// Displays for tests to draw on, and ways to read them.
 
-import random { Rng }
 import ../../phosphor { Display }
 import ../../src/pen { Hit }
 import ../../src/screen { Light }
 import ../../src/settings { Glow, Settings }
 
+// The defaults with an image of 8 by 8, for tests that hardly look at it.
+pub const tiny = Settings { image_width: 8, image_height: 8 }
+
+// The size of the small display, which has one pixel to each grid unit.
 pub const width = 32
 pub const height = 24
 
@@ -29,10 +32,9 @@ pub const black = Light { red: 0.0, green: 0.0, blue: 0.0 }
 
 pub data Photo { pixels: List<Light> }
 
-// Runs a frame, and returns its image.
+// Runs a frame on the small display, and returns its image.
 pub fn photograph(edit display: Display, until: Int) -> Photo {
-  _ = display.advance(until)
-  Photo { pixels: whole_image(display, small) }
+  Photo { pixels: image_of_frame(edit display, small, until) }
 }
 
 // The light at a place on the grid.
@@ -45,11 +47,21 @@ pub fn whole_image(display: Display, settings: Settings) -> List<Light> {
   image
 }
 
-// The same frame as a window gets it.
+// Runs a frame on a display of any size, and returns its image.
+pub fn image_of_frame(edit display: Display, settings: Settings, until: Int) -> List<Light> {
+  _ = display.advance(until)
+  whole_image(display, settings)
+}
+
+// The latest frame as a window gets it.
 pub fn window(display: Display, settings: Settings) -> List<u32> {
   var pixels = List.filled(settings.image_width * settings.image_height, u32(0))
   display.read_pixels(edit pixels, settings.image_width)
   pixels
+}
+
+pub fn total_light(image: [Light]) -> F64 {
+  image.sum(light => F64(light.red) + F64(light.green) + F64(light.blue))
 }
 
 // The linear light that a monitor gives for an sRGB level.
@@ -66,15 +78,16 @@ pub fn last_hits(display: Display) -> List<Hit> {
   hits
 }
 
+// Runs a frame, and returns its hits.
+pub fn hits_of_frame(edit display: Display, until: Int) -> List<Hit> {
+  _ = display.advance(until)
+  last_hits(display)
+}
+
 // The area under a Gaussian that's 1 high, and 1 wide at half of that.
 pub const bell_area = 1.064467
 
 // The light in one grid unit of a line that's drawn at full speed in each refresh.
 pub fn light_across_line(settings: Settings) -> F64 {
   settings.brightness * settings.spot_width * bell_area
-}
-
-// Each order of magnitude is as likely as any other.
-pub fn any_size(edit rng: Rng, low: Int, high: Int) -> Int {
-  (F64(low) * (F64(high) / F64(low)).pow(rng.float())).to_int_clamped(low, high)
 }
