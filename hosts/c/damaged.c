@@ -3,31 +3,10 @@
 #include <stdio.h>
 #include <string.h>
 
+#include "calls.h"
 #include "check.h"
 #include "phosphor.h"
 #include "random.h"
-
-static phosphor_Display new_display(phosphor_Settings settings) {
-  phosphor_DisplayOrBadSetting made = phosphor_Display_new(&settings);
-  CHECK(made.kind == phosphor_DisplayOrBadSetting_ok);
-  return made.ok;
-}
-
-static phosphor_NothingOrBadCommand submit(phosphor_Display *display,
-                                           const phosphor_Command *commands, size_t count) {
-  return phosphor_Display_submit(display, (phosphor_CommandSlice){commands, count});
-}
-
-static bool is_refusal(phosphor_NothingOrBadCommand answer, int64_t index, phosphor_Reason reason) {
-  return answer.kind == phosphor_NothingOrBadCommand_failed && answer.failed.index == index &&
-         answer.failed.reason == reason;
-}
-
-static phosphor_Report advance(phosphor_Display *display, int64_t until) {
-  phosphor_ReportOrBadFrame frame = phosphor_Display_advance(display, until);
-  CHECK(frame.kind == phosphor_ReportOrBadFrame_ok);
-  return frame.ok;
-}
 
 static void test_actions_and_reasons_keep_their_numbers(void) {
   phosphor_Action actions[] = {phosphor_Action_move, phosphor_Action_line, phosphor_Action_dot};
@@ -44,7 +23,7 @@ static void test_an_unknown_action_is_refused_and_changes_nothing(void) {
   phosphor_Command line = {.action = phosphor_Action_line, .x = 300, .y = 100, .intensity = 255};
   for (int action = 3; action <= 255; action++) {
     phosphor_Command damaged = {.action = action, .x = 200, .y = 100, .intensity = 255};
-    CHECK(is_refusal(submit(&display, (phosphor_Command[]){move, damaged, line}, 3), 1,
+    CHECK(is_refusal(try_submit(&display, (phosphor_Command[]){move, damaged, line}, 3), 1,
                      phosphor_Reason_unknown_action));
     CHECK(phosphor_Display_free_at(&display) == 0);
   }
@@ -53,17 +32,14 @@ static void test_an_unknown_action_is_refused_and_changes_nothing(void) {
   CHECK(report.finished == 0 && report.pending == 0);
   enum { SIDE = 1024, PIXELS = SIDE * SIDE };
   static uint32_t pixels[PIXELS];
-  phosphor_MutableU32Slice image = {pixels, PIXELS};
-  CHECK(phosphor_Display_read_pixels(&display, image, SIDE).kind == phosphor_NothingOrBadBuffer_ok);
+  read_pixels(&display, pixels, PIXELS, SIDE);
   for (int i = 0; i < PIXELS; i++) CHECK(pixels[i] == 0xff000000);
 
-  CHECK(submit(&display, (phosphor_Command[]){move, line}, 2).kind ==
-        phosphor_NothingOrBadCommand_ok);
-  CHECK(phosphor_Display_hold_pen(&display, 200, 100, 5).kind == phosphor_NothingOrBadPen_ok);
+  submit(&display, (phosphor_Command[]){move, line}, 2);
+  hold_pen(&display, 200, 100, 5);
   advance(&display, 2 * settings.refresh_period);
   phosphor_Hit hit;
-  phosphor_MutableHitSlice hits = {&hit, 1};
-  CHECK(phosphor_Display_read_hits(&display, hits).kind == phosphor_NothingOrBadBuffer_ok);
+  read_hits(&display, &hit, 1);
   CHECK(phosphor_Display_hit_count(&display) == 1 && hit.number == 1);
   phosphor_drop_Display(&display);
 }
@@ -73,13 +49,13 @@ static void test_the_first_bad_command_is_named_and_its_action_comes_first(void)
   phosphor_Command move = {.due = 5, .action = phosphor_Action_move};
   phosphor_Command negative = {.due = 5, .action = phosphor_Action_line, .duration = -1};
   phosphor_Command damaged = {.due = 5, .action = 3};
-  CHECK(is_refusal(submit(&display, (phosphor_Command[]){move, negative, damaged}, 3), 1,
+  CHECK(is_refusal(try_submit(&display, (phosphor_Command[]){move, negative, damaged}, 3), 1,
                    phosphor_Reason_negative_time));
-  CHECK(is_refusal(submit(&display, (phosphor_Command[]){move, damaged, negative}, 3), 1,
+  CHECK(is_refusal(try_submit(&display, (phosphor_Command[]){move, damaged, negative}, 3), 1,
                    phosphor_Reason_unknown_action));
 
   damaged.due = -1;
-  CHECK(is_refusal(submit(&display, &damaged, 1), 0, phosphor_Reason_unknown_action));
+  CHECK(is_refusal(try_submit(&display, &damaged, 1), 0, phosphor_Reason_unknown_action));
   phosphor_drop_Display(&display);
 }
 
@@ -144,7 +120,7 @@ static int submit_any_batch(phosphor_Display *display, Model *model) {
 
   // The handle holds all of a display but its lists.
   phosphor_Display before = *display;
-  phosphor_NothingOrBadCommand answer = submit(display, commands, count);
+  phosphor_NothingOrBadCommand answer = try_submit(display, commands, count);
   if (fault == NO_FAULT) {
     CHECK(answer.kind == phosphor_NothingOrBadCommand_ok);
     *model = after;
@@ -165,8 +141,7 @@ static void test_any_batch_is_drawn_or_refused_for_its_first_fault(void) {
   int answers[5] = {0};
   for (int session = 0; session < 10000; session++) {
     phosphor_Display display = new_display(settings);
-    CHECK(phosphor_Display_hold_pen(&display, below(40), below(40), 1 + below(40)).kind ==
-          phosphor_NothingOrBadPen_ok);
+    hold_pen(&display, below(40), below(40), 1 + below(40));
     Model model = {0};
     for (int batch = 0; batch < 10; batch++) answers[1 + submit_any_batch(&display, &model)]++;
 

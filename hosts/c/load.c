@@ -6,6 +6,7 @@
 #include <string.h>
 #include <time.h>
 
+#include "calls.h"
 #include "check.h"
 #include "phosphor.h"
 
@@ -18,8 +19,7 @@ static void submit_zigzag(phosphor_Display *display, int lines, int step) {
     commands[i] = (phosphor_Command){.action = phosphor_Action_line, .x = x, .y = y, .intensity = 99};
   }
 
-  phosphor_CommandSlice batch = {commands, lines};
-  CHECK(phosphor_Display_submit(display, batch).kind == phosphor_NothingOrBadCommand_ok);
+  submit(display, commands, lines);
   free(commands);
 }
 
@@ -28,33 +28,28 @@ static void run(int width, int height, int speed, int lines, int step) {
   settings.image_width = width;
   settings.image_height = height;
   settings.draw_speed = speed;
-  phosphor_DisplayOrBadSetting made = phosphor_Display_new(&settings);
-  CHECK(made.kind == phosphor_DisplayOrBadSetting_ok);
+  phosphor_Display display = new_display(settings);
 
-  size_t pixels = (size_t)width * height;
-  phosphor_MutableU32Slice image = {calloc(pixels, sizeof(uint32_t)), pixels};
-  CHECK(image.data);
-  submit_zigzag(&made.ok, lines, step);
+  size_t size = (size_t)width * height;
+  uint32_t *pixels = calloc(size, sizeof *pixels);
+  CHECK(pixels);
+  submit_zigzag(&display, lines, step);
 
   clock_t start = clock();
-  int64_t end = phosphor_Display_free_at(&made.ok), finished = 0;
+  int64_t end = phosphor_Display_free_at(&display), finished = 0;
   int frames = 0;
   while (frames * settings.refresh_period < end) {
-    int64_t until = ++frames * settings.refresh_period;
-    phosphor_ReportOrBadFrame report = phosphor_Display_advance(&made.ok, until);
-    CHECK(report.kind == phosphor_ReportOrBadFrame_ok);
-    finished += report.ok.finished;
-    CHECK(finished + report.ok.pending == lines && report.ok.is_behind == (frames > 1));
-
-    phosphor_NothingOrBadBuffer read = phosphor_Display_read_pixels(&made.ok, image, width);
-    CHECK(read.kind == phosphor_NothingOrBadBuffer_ok);
+    phosphor_Report report = advance(&display, ++frames * settings.refresh_period);
+    finished += report.finished;
+    CHECK(finished + report.pending == lines && report.is_behind == (frames > 1));
+    read_pixels(&display, pixels, size, width);
   }
 
   CHECK(finished == lines);
   printf("%5d x %5d pixels, %8d units/s, %7d lines: %6.1f ms a frame\n", width, height, speed,
          lines, 1000.0 * (clock() - start) / CLOCKS_PER_SEC / frames);
-  free(image.data);
-  phosphor_drop_Display(&made.ok);
+  free(pixels);
+  phosphor_drop_Display(&display);
 }
 
 // The milliseconds that a frame takes, in which lines of this length cover 16,000 units of one row.
@@ -62,13 +57,12 @@ static double time_with_spot(double spot_width, int length) {
   enum { UNITS = 16000, SIDE = 1024, FRAMES = 3 };
   phosphor_Settings settings = phosphor_default_settings();
   settings.spot_width = spot_width;
-  phosphor_DisplayOrBadSetting made = phosphor_Display_new(&settings);
-  CHECK(made.kind == phosphor_DisplayOrBadSetting_ok);
+  phosphor_Display display = new_display(settings);
 
   static phosphor_Command picture[1 + UNITS];
   static uint32_t pixels[SIDE * SIDE];
-  phosphor_CommandSlice batch = {picture, 1 + UNITS / length};
-  for (size_t i = 0; i < batch.size; i++) {
+  size_t size = 1 + UNITS / length;
+  for (size_t i = 0; i < size; i++) {
     int x = 112 + abs((int)i * length % 1600 - 800);
     phosphor_Action action = i == 0 ? phosphor_Action_move : phosphor_Action_line;
     picture[i] = (phosphor_Command){.action = action, .x = x, .y = 512, .intensity = 255};
@@ -78,17 +72,13 @@ static double time_with_spot(double spot_width, int length) {
   clock_t start = 0;
   for (int frame = 0; frame <= FRAMES; frame++) {
     if (frame == 1) start = clock();
-    CHECK(phosphor_Display_submit(&made.ok, batch).kind == phosphor_NothingOrBadCommand_ok);
-    int64_t until = (frame + 1) * settings.refresh_period;
-    phosphor_ReportOrBadFrame report = phosphor_Display_advance(&made.ok, until);
-    CHECK(report.kind == phosphor_ReportOrBadFrame_ok && report.ok.pending == 0);
-    phosphor_MutableU32Slice image = {pixels, SIDE * SIDE};
-    phosphor_NothingOrBadBuffer read = phosphor_Display_read_pixels(&made.ok, image, SIDE);
-    CHECK(read.kind == phosphor_NothingOrBadBuffer_ok);
+    submit(&display, picture, size);
+    CHECK(advance(&display, (frame + 1) * settings.refresh_period).pending == 0);
+    read_pixels(&display, pixels, SIDE * SIDE, SIDE);
   }
 
   double time = 1000.0 * (clock() - start) / CLOCKS_PER_SEC / FRAMES;
-  phosphor_drop_Display(&made.ok);
+  phosphor_drop_Display(&display);
   return time;
 }
 

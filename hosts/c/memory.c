@@ -5,11 +5,12 @@
 #include <stdlib.h>
 #include <unistd.h>
 
+#include "calls.h"
 #include "check.h"
 #include "phosphor.h"
 #include "random.h"
 
-static const int64_t SECOND = 1000000000, HOUR = 3600 * SECOND, MEGABYTE = 1000000;
+static const int64_t HOUR = 3600 * SECOND, MEGABYTE = 1000000;
 
 static int64_t process_size(void) {
   FILE *file = fopen("/proc/self/statm", "r");
@@ -38,23 +39,6 @@ static void *resize(void *block, size_t size) {
 static void release(void *block) {
   held -= malloc_usable_size(block);
   free(block);
-}
-
-static phosphor_Display new_display(phosphor_Settings settings) {
-  phosphor_DisplayOrBadSetting made = phosphor_Display_new(&settings);
-  CHECK(made.kind == phosphor_DisplayOrBadSetting_ok);
-  return made.ok;
-}
-
-static void submit(phosphor_Display *display, const phosphor_Command *commands, size_t count) {
-  phosphor_CommandSlice batch = {commands, count};
-  CHECK(phosphor_Display_submit(display, batch).kind == phosphor_NothingOrBadCommand_ok);
-}
-
-static phosphor_Report advance(phosphor_Display *display, int64_t until) {
-  phosphor_ReportOrBadFrame frame = phosphor_Display_advance(display, until);
-  CHECK(frame.kind == phosphor_ReportOrBadFrame_ok);
-  return frame.ok;
 }
 
 static void test_the_process_shrinks_after_ten_million_lines(void) {
@@ -87,8 +71,7 @@ static void test_the_process_shrinks_after_ten_million_lines(void) {
   for (int is_due = 0; is_due <= 1; is_due++) {
     report = advance(&display, HOUR + is_due * SECOND / 60);
     CHECK(report.finished == is_due && report.pending == !is_due);
-    phosphor_MutableLightSlice image = {light, SIDE * SIDE};
-    CHECK(phosphor_Display_read_light(&display, image).kind == phosphor_NothingOrBadBuffer_ok);
+    read_light(&display, light, SIDE * SIDE);
     CHECK((light[(SIDE - 1 - dot.y) * SIDE + dot.x].blue > 0) == is_due);
   }
   phosphor_drop_Display(&display);
@@ -105,7 +88,7 @@ static Player new_player(void) {
   settings.image_width = settings.image_height = 4;
   settings.move_speed = INT64_MAX;
   Player player = {.display = new_display(settings)};
-  CHECK(phosphor_Display_hold_pen(&player.display, 0, 0, 2000).kind == phosphor_NothingOrBadPen_ok);
+  hold_pen(&player.display, 0, 0, 2000);
   return player;
 }
 
@@ -131,16 +114,16 @@ static void run_frame(Player *player, int64_t length) {
   CHECK(player->finished + report.pending == player->submitted);
 
   size_t count = phosphor_Display_hit_count(&player->display);
-  phosphor_MutableHitSlice hits = {calloc(count + 1, sizeof(phosphor_Hit)), count};
-  CHECK(hits.data);
-  CHECK(phosphor_Display_read_hits(&player->display, hits).kind == phosphor_NothingOrBadBuffer_ok);
+  phosphor_Hit *hits = calloc(count + 1, sizeof *hits);
+  CHECK(hits);
+  read_hits(&player->display, hits, count);
   for (size_t i = 0; i < count; i++) {
-    phosphor_Hit hit = hits.data[i];
+    phosphor_Hit hit = hits[i];
     CHECK(hit.number == player->seen++);
     CHECK(hit.x == hit.number % 1024 && hit.y == hit.number / 1024 % 1024);
   }
   CHECK(player->seen >= player->finished);
-  free(hits.data);
+  free(hits);
 }
 
 // From 1 to `most`, with each order of magnitude as likely as any other.

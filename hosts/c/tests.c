@@ -4,39 +4,28 @@
 #include <stdlib.h>
 #include <time.h>
 
+#include "calls.h"
 #include "check.h"
 #include "mouse.h"
 #include "phosphor.h"
 
-static const int64_t MILLISECOND = 1000000;
-
 enum { WIDTH = 64, HEIGHT = 48 };
 
-static phosphor_Display display_with(phosphor_Settings settings) {
+static phosphor_Settings small_settings(void) {
+  phosphor_Settings settings = phosphor_default_settings();
   settings.image_width = settings.grid_width = WIDTH;
   settings.image_height = settings.grid_height = HEIGHT;
-  phosphor_DisplayOrBadSetting made = phosphor_Display_new(&settings);
-  CHECK(made.kind == phosphor_DisplayOrBadSetting_ok);
-  return made.ok;
+  return settings;
 }
 
-static phosphor_Display new_display(void) { return display_with(phosphor_default_settings()); }
-
-static void submit(phosphor_Display *display, phosphor_Action action, int32_t x, int32_t y) {
+static void submit_one(phosphor_Display *display, phosphor_Action action, int32_t x, int32_t y) {
   phosphor_Command command = {.action = action, .x = x, .y = y, .intensity = 255};
-  phosphor_CommandSlice batch = {&command, 1};
-  CHECK(phosphor_Display_submit(display, batch).kind == phosphor_NothingOrBadCommand_ok);
-}
-
-static phosphor_Report advance(phosphor_Display *display, int64_t until) {
-  phosphor_ReportOrBadFrame frame = phosphor_Display_advance(display, until);
-  CHECK(frame.kind == phosphor_ReportOrBadFrame_ok);
-  return frame.ok;
+  submit(display, &command, 1);
 }
 
 static void test_a_long_picture_falls_behind_and_is_finished(void) {
-  phosphor_Display display = new_display();
-  for (int i = 0; i < 40; i++) submit(&display, phosphor_Action_line, i % 2 ? 0 : 1000, 0);
+  phosphor_Display display = new_display(small_settings());
+  for (int i = 0; i < 40; i++) submit_one(&display, phosphor_Action_line, i % 2 ? 0 : 1000, 0);
   CHECK(phosphor_Display_free_at(&display) == 40 * MILLISECOND);
 
   phosphor_Report report = advance(&display, 16 * MILLISECOND);
@@ -52,21 +41,20 @@ static void test_a_long_picture_falls_behind_and_is_finished(void) {
 
 // Sweeps along a row in strokes of one unit, at 60 frames a second, and adds up one glow's light.
 static double light_of_strokes(int strokes, phosphor_Glow glow) {
-  phosphor_Settings settings = phosphor_default_settings();
+  phosphor_Settings settings = small_settings();
   settings.fast = settings.slow = glow;
-  phosphor_Display display = display_with(settings);
-  submit(&display, phosphor_Action_move, 50, 20);
+  phosphor_Display display = new_display(settings);
+  submit_one(&display, phosphor_Action_move, 50, 20);
   for (int i = 1; i <= strokes; i++) {
-    submit(&display, phosphor_Action_line, 10 + abs(i % 80 - 40), 20);
+    submit_one(&display, phosphor_Action_line, 10 + abs(i % 80 - 40), 20);
   }
 
   static phosphor_Light light[WIDTH * HEIGHT];
-  phosphor_MutableLightSlice image = {light, WIDTH * HEIGHT};
   int64_t frame = 16666667, faded = phosphor_Display_free_at(&display) + 4000 * MILLISECOND;
   double total = 0;
   for (int64_t until = frame; until < faded; until += frame) {
     advance(&display, until);
-    CHECK(phosphor_Display_read_light(&display, image).kind == phosphor_NothingOrBadBuffer_ok);
+    read_light(&display, light, WIDTH * HEIGHT);
     for (int i = 0; i < WIDTH * HEIGHT; i++) total += light[i].red + light[i].green + light[i].blue;
   }
   phosphor_drop_Display(&display);
@@ -90,19 +78,17 @@ static void test_every_pixel_of_a_large_image_is_lit_and_fades(void) {
   settings.refresh_period = 4000 * MILLISECOND;
   settings.fast = (phosphor_Glow){.decay = MILLISECOND, .red = 1};
   settings.slow = (phosphor_Glow){.decay = settings.refresh_period, .green = 1};
-  phosphor_DisplayOrBadSetting made = phosphor_Display_new(&settings);
-  CHECK(made.kind == phosphor_DisplayOrBadSetting_ok);
+  phosphor_Display display = new_display(settings);
 
   for (int y = -5; y < ROWS + 5; y++) {
-    submit(&made.ok, phosphor_Action_move, -5, y);
-    submit(&made.ok, phosphor_Action_line, COLUMNS + 5, y);
+    submit_one(&display, phosphor_Action_move, -5, y);
+    submit_one(&display, phosphor_Action_line, COLUMNS + 5, y);
   }
 
   static phosphor_Light frames[3][PIXELS];
   for (int frame = 0; frame < 3; frame++) {
-    advance(&made.ok, (frame + 1) * settings.refresh_period);
-    phosphor_MutableLightSlice image = {frames[frame], PIXELS};
-    CHECK(phosphor_Display_read_light(&made.ok, image).kind == phosphor_NothingOrBadBuffer_ok);
+    advance(&display, (frame + 1) * settings.refresh_period);
+    read_light(&display, frames[frame], PIXELS);
   }
 
   const double bell_area = 1.064467, level = settings.brightness * settings.spot_width * bell_area;
@@ -110,40 +96,37 @@ static void test_every_pixel_of_a_large_image_is_lit_and_fades(void) {
     CHECK(fabs(frames[0][i].red / level - 1) < 0.005 && frames[1][i].red == 0);
     CHECK(fabs(frames[2][i].green / frames[1][i].green - exp(-1)) < 1e-6);
   }
-  phosphor_drop_Display(&made.ok);
+  phosphor_drop_Display(&display);
 }
 
 static void test_a_line_flashes_blue_and_trails_green(void) {
-  phosphor_Display display = new_display();
-  submit(&display, phosphor_Action_move, 10, 40);
-  submit(&display, phosphor_Action_line, 50, 40);
+  phosphor_Display display = new_display(small_settings());
+  submit_one(&display, phosphor_Action_move, 10, 40);
+  submit_one(&display, phosphor_Action_line, 50, 40);
 
   static phosphor_Light light[WIDTH * HEIGHT];
-  phosphor_MutableLightSlice image = {light, WIDTH * HEIGHT};
   const phosphor_Light *on_line = &light[(HEIGHT - 1 - 40) * WIDTH + 30];
 
   advance(&display, 16 * MILLISECOND);
-  CHECK(phosphor_Display_read_light(&display, image).kind == phosphor_NothingOrBadBuffer_ok);
+  read_light(&display, light, WIDTH * HEIGHT);
   CHECK(on_line->blue > 1 && on_line->blue > on_line->green);
 
   advance(&display, 84 * MILLISECOND);
   advance(&display, 100 * MILLISECOND);
-  CHECK(phosphor_Display_read_light(&display, image).kind == phosphor_NothingOrBadBuffer_ok);
+  read_light(&display, light, WIDTH * HEIGHT);
   CHECK(on_line->green > 0.01 && on_line->green > 10 * on_line->blue);
   phosphor_drop_Display(&display);
 }
 
 static void test_pixels_fill_their_rows_and_nothing_else(void) {
-  phosphor_Display display = new_display();
-  submit(&display, phosphor_Action_move, 10, 40);
-  submit(&display, phosphor_Action_line, 50, 40);
+  phosphor_Display display = new_display(small_settings());
+  submit_one(&display, phosphor_Action_move, 10, 40);
+  submit_one(&display, phosphor_Action_line, 50, 40);
   advance(&display, 16 * MILLISECOND);
 
   enum { STRIDE = WIDTH + 3 };
   static uint32_t pixels[STRIDE * HEIGHT];
-  phosphor_MutableU32Slice image = {pixels, STRIDE * HEIGHT};
-  phosphor_NothingOrBadBuffer read = phosphor_Display_read_pixels(&display, image, STRIDE);
-  CHECK(read.kind == phosphor_NothingOrBadBuffer_ok);
+  read_pixels(&display, pixels, STRIDE * HEIGHT, STRIDE);
 
   const uint32_t black = 0xff000000;
   for (int y = 0; y < HEIGHT; y++) {
@@ -164,12 +147,9 @@ static void test_mistakes_are_refused_and_change_nothing(void) {
   CHECK(made.kind == phosphor_DisplayOrBadSetting_failed);
   CHECK(made.failed == phosphor_BadSetting_speed);
 
-  phosphor_Display display = new_display();
+  phosphor_Display display = new_display(small_settings());
   phosphor_Command backward[] = {{.due = 2}, {.due = 1}};
-  phosphor_NothingOrBadCommand submitted =
-      phosphor_Display_submit(&display, (phosphor_CommandSlice){backward, 2});
-  CHECK(submitted.kind == phosphor_NothingOrBadCommand_failed);
-  CHECK(submitted.failed.index == 1 && submitted.failed.reason == phosphor_Reason_out_of_order);
+  CHECK(is_refusal(try_submit(&display, backward, 2), 1, phosphor_Reason_out_of_order));
 
   CHECK(phosphor_Display_advance(&display, -1).kind == phosphor_ReportOrBadFrame_failed);
   phosphor_Report report = advance(&display, MILLISECOND);
@@ -177,14 +157,10 @@ static void test_mistakes_are_refused_and_change_nothing(void) {
   phosphor_drop_Display(&display);
 }
 
-static void hold_pen(phosphor_Display *display, int32_t x, int32_t y, int64_t radius) {
-  CHECK(phosphor_Display_hold_pen(display, x, y, radius).kind == phosphor_NothingOrBadPen_ok);
-}
-
 // Each line takes 40 microseconds, and passes (20, 0).
 static phosphor_Display display_with_sweeps(int lines) {
-  phosphor_Display display = new_display();
-  for (int i = 0; i < lines; i++) submit(&display, phosphor_Action_line, i % 2 ? 0 : 40, 0);
+  phosphor_Display display = new_display(small_settings());
+  for (int i = 0; i < lines; i++) submit_one(&display, phosphor_Action_line, i % 2 ? 0 : 40, 0);
   hold_pen(&display, 20, 0, 5);
   return display;
 }
@@ -210,13 +186,12 @@ static void test_a_frame_can_have_a_million_hits(void) {
   CHECK(read.kind == phosphor_NothingOrBadBuffer_failed);
   CHECK(read.failed == phosphor_BadBuffer_too_small && hits[0].time == 0);
 
-  read = phosphor_Display_read_hits(&display, (phosphor_MutableHitSlice){hits, LINES});
-  CHECK(read.kind == phosphor_NothingOrBadBuffer_ok);
+  read_hits(&display, hits, LINES);
   for (int i = 0; i < LINES; i++) CHECK(is_hit_of_sweep(hits[i], i));
 
   advance(&display, INT64_MAX);
-  read = phosphor_Display_read_hits(&display, (phosphor_MutableHitSlice){NULL, 0});
-  CHECK(read.kind == phosphor_NothingOrBadBuffer_ok && phosphor_Display_hit_count(&display) == 0);
+  read_hits(&display, NULL, 0);
+  CHECK(phosphor_Display_hit_count(&display) == 0);
   phosphor_drop_Display(&display);
 }
 
@@ -244,11 +219,6 @@ static void test_asking_about_the_newest_is_as_quick_with_a_million_waiting(void
   CHECK(time_to_ask_about_newest(1000000) < 5 * time_to_ask_about_newest(10));
 }
 
-static void set_speeds(phosphor_Display *display, int64_t draw_speed, int64_t move_speed) {
-  phosphor_NothingOrBadSetting set = phosphor_Display_set_speeds(display, draw_speed, move_speed);
-  CHECK(set.kind == phosphor_NothingOrBadSetting_ok);
-}
-
 // Runs a second of pictures that take 40 ms at the default speeds, and holds the machine for each.
 // Returns how many frames of its second half were behind.
 static int frames_behind(phosphor_Display *display, int second, int64_t *due) {
@@ -262,8 +232,7 @@ static int frames_behind(phosphor_Display *display, int second, int64_t *due) {
         picture[i] = (phosphor_Command){
             .due = *due, .action = phosphor_Action_line, .x = i % 2 ? 0 : 1000, .intensity = 255};
       }
-      phosphor_CommandSlice batch = {picture, 40};
-      CHECK(phosphor_Display_submit(display, batch).kind == phosphor_NothingOrBadCommand_ok);
+      submit(display, picture, 40);
       int64_t free_at = phosphor_Display_free_at(display);
       *due = free_at > *due + refresh ? free_at : *due + refresh;
     }
@@ -273,7 +242,7 @@ static int frames_behind(phosphor_Display *display, int second, int64_t *due) {
 }
 
 static void test_a_busy_program_keeps_up_just_while_the_speeds_are_turned_up(void) {
-  phosphor_Display display = new_display();
+  phosphor_Display display = new_display(small_settings());
   int64_t due = 0;
   CHECK(frames_behind(&display, 0, &due) == 30);
   set_speeds(&display, 4000000, 16000000);
@@ -297,7 +266,7 @@ static void test_the_speeds_can_change_a_million_times_with_a_million_waiting(vo
 
   phosphor_HitOrNone hit = phosphor_Display_next_hit(&display, LINES - 1);
   CHECK(hit.is_some && is_hit_of_sweep(hit.value, LINES - 1));
-  submit(&display, phosphor_Action_line, 40, 0);
+  submit_one(&display, phosphor_Action_line, 40, 0);
   CHECK(phosphor_Display_free_at(&display) == (int64_t)LINES * 40000 + 20000);
   phosphor_drop_Display(&display);
 }
@@ -308,25 +277,22 @@ static void test_a_mouse_on_a_dot_gives_its_grid_point(int32_t x, int32_t y) {
   phosphor_Settings settings = phosphor_default_settings();
   settings.grid_width = WIDTH, settings.grid_height = HEIGHT;
   settings.image_width = COLUMNS, settings.image_height = ROWS;
-  phosphor_DisplayOrBadSetting made = phosphor_Display_new(&settings);
-  CHECK(made.kind == phosphor_DisplayOrBadSetting_ok);
+  phosphor_Display display = new_display(settings);
 
   phosphor_Command dot = {
       .action = phosphor_Action_dot, .x = x, .y = y, .intensity = 255, .duration = 1000};
-  phosphor_CommandSlice batch = {&dot, 1};
-  CHECK(phosphor_Display_submit(&made.ok, batch).kind == phosphor_NothingOrBadCommand_ok);
-  advance(&made.ok, MILLISECOND);
+  submit(&display, &dot, 1);
+  advance(&display, MILLISECOND);
 
   static phosphor_Light light[COLUMNS * ROWS];
-  phosphor_MutableLightSlice image = {light, COLUMNS * ROWS};
-  CHECK(phosphor_Display_read_light(&made.ok, image).kind == phosphor_NothingOrBadBuffer_ok);
+  read_light(&display, light, COLUMNS * ROWS);
   int peak = 0;
   for (int i = 0; i < COLUMNS * ROWS; i++) peak = light[i].blue > light[peak].blue ? i : peak;
 
   int column = peak % COLUMNS, row = peak / COLUMNS;
   CHECK(grid_x(&settings, column - 1) == x && grid_x(&settings, column + 1) == x);
   CHECK(grid_y(&settings, row - 2) == y && grid_y(&settings, row + 2) == y);
-  phosphor_drop_Display(&made.ok);
+  phosphor_drop_Display(&display);
 }
 
 int main(void) {
