@@ -1,10 +1,10 @@
 // When a player is told that drawing is behind, and when that it has caught up.
 
 import random
-import ../phosphor { Display }
+import ../phosphor { Display, Report }
 import ../src/settings { Settings }
 import ../src/stroke { Command }
-import ./helpers/commands { dot, move, second, sweeps }
+import ./helpers/commands { dot, millisecond, move, second, sweeps }
 import ./helpers/displays { tiny }
 import ./helpers/generated { any_size }
 
@@ -17,6 +17,46 @@ fn reports(edit display: Display, frame_ends: [Int]) -> List<(Bool, Int)> {
     report = display.advance(until)
     (report.is_behind, report.lag)
   })
+}
+
+test "a picture that takes exactly one refresh isn't behind" {
+  var display = Display.new(Settings { ..tiny, refresh_period: 10 * millisecond })
+  display.submit(sweeps(10, 0))
+  expect display.advance(16 * millisecond)
+    == Report { finished: 10, pending: 0, lag: 10 * millisecond, is_behind: false }
+}
+
+test "a longer picture is behind from its deadline until two refreshes after it's finished" {
+  var display = Display.new(Settings { ..tiny, refresh_period: 25 * millisecond })
+  display.submit(sweeps(30, 0))
+  expect display.free_at() == 30 * millisecond
+
+  deadline = 25 * millisecond
+  expect display.advance(deadline)
+    == Report { finished: 25, pending: 5, lag: deadline, is_behind: false }
+  expect display.advance(deadline + 1)
+    == Report { finished: 0, pending: 5, lag: deadline + 1, is_behind: true }
+  expect display.advance(50 * millisecond)
+    == Report { finished: 5, pending: 0, lag: 30 * millisecond, is_behind: true }
+  expect display.advance(80 * millisecond)
+    == Report { finished: 0, pending: 0, lag: 0, is_behind: true }
+  expect display.advance(90 * millisecond)
+    == Report { finished: 0, pending: 0, lag: 0, is_behind: false }
+}
+
+test "commands that aren't due yet are pending, and not behind" {
+  var display = Display.new(tiny)
+  display.submit(sweeps(100, 900 * millisecond))
+  expect display.advance(800 * millisecond)
+    == Report { finished: 0, pending: 100, lag: 0, is_behind: false }
+}
+
+test "a command that's submitted long after it was due is behind" {
+  var display = Display.new(tiny)
+  _ = display.advance(100 * millisecond)
+  display.submit(sweeps(1, 0))
+  expect display.advance(110 * millisecond)
+    == Report { finished: 1, pending: 0, lag: 101 * millisecond, is_behind: true }
 }
 
 test "drawing is behind until two refresh periods after a late command ended" {

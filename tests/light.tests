@@ -1,8 +1,10 @@
+// Where the beam leaves light, how much, and how it fades, in cases that were worked out by hand.
+
 import ../phosphor { Display }
 import ../src/settings { Settings }
 import ../src/stroke { Action, Command }
 import ./helpers/commands { command_to, dot, level_line, line, move }
-import ./helpers/displays { Photo, black, light_across_line, photograph, small, whole_image }
+import ./helpers/displays { Photo, black, photograph, small }
 
 fn first_frame(commands: [Command]) -> Photo {
   var display = Display.new(small)
@@ -60,40 +62,6 @@ test "a line that's refreshed builds up to its full afterglow" {
   expect levels[0] < 0.4 and levels.is_sorted() and levels[19].is_near(1.0, 0.005)
 }
 
-// Asks for a picture at each of twelve refreshes, and marks the frames in which its first line
-// flashes. Each of its lines takes 288 ns, with the move back.
-fn flashes(lines: Int) -> Text {
-  var display = Display.new(small), marks = ""
-  for refresh in 0..12 {
-    for i in 0..lines {
-      display.submit(level_line(if i == 0 { 5 } else { 12 }, due: refresh * 1000))
-    }
-
-    marks.push(
-      if photograph(edit display, (refresh + 1) * 1000).at(16, 5).red > 0.5 { '#' } else { '.' }
-    )
-  }
-
-  marks
-}
-
-test "a simple picture is steady, and one that's too complex flickers" {
-  expect flashes(3) == "############"
-  expect flashes(7) == "#.#.#.#.#.#."
-  expect flashes(14) == "#...#...#..."
-}
-
-test "each line of a picture that takes many refreshes gives all of its light" {
-  var display = Display.new(small), totals = [F32(0); 4]
-  for i in 0..40 { display.submit(level_line(i32(3 + i % 4 * 5))) }
-  for frame in 1..=13 {
-    photo = photograph(edit display, frame * 1000)
-    for row in 0..4 { totals[row] += photo.at(16, 3 + row * 5).red }
-  }
-
-  expect totals.all(total => total.is_near(10.0, 0.05))
-}
-
 test "a frame shows only as much of a line as has been drawn" {
   var display = Display.new(small)
   display.submit(level_line(5))
@@ -122,35 +90,6 @@ test "a line keeps its brightness and place when the grid is stretched" {
   photo = photograph(edit display, 1000)
   expect photo.at(12, 7).red.is_near(1.0, 0.005)
   expect photo.at(12, 4).red.is_near(0.5, 0.005) and photo.at(12, 10).red.is_near(0.5, 0.005)
-}
-
-test "a line's total light follows the spot's width, even one that's far narrower than a pixel" {
-  settings = Settings {
-    ..small,
-    image_width: each(24, 32, 80),
-    image_height: each(9, 24, 60),
-    spot_width: each(0.001, 0.5, 1.4, 2.0),
-    brightness: 3.0,
-  }
-
-  var display = Display.new(settings)
-  display.submit(level_line(12))
-  _ = display.advance(1000)
-
-  pixel_area = 32.0 * 24.0 / F64(settings.image_width * settings.image_height)
-  total = whole_image(display, settings).sum(light => F64(light.red)) * pixel_area
-  expect (total / (24.0 * light_across_line(settings))).is_near(1.0, 1e-5)
-}
-
-test "a narrow spot is widened to about 1.4 pixels" {
-  var display = Display.new(Settings { ..small, spot_width: each(0.001, 1.4) })
-  display.submit([dot(9, 9, duration: 100)])
-  photo = photograph(edit display, 1000)
-
-  // A Gaussian that's 1.41 wide at half of its peak is down to a quarter, 1 from its center.
-  for (x, y) in [(8, 9), (10, 9), (9, 8), (9, 10)] {
-    expect (photo.at(x, y).red / photo.at(9, 9).red).is_near(0.25, 0.002)
-  }
 }
 
 // The levels are the integral of the spot along each line.

@@ -1,9 +1,10 @@
-// When a line's middle is dimmer than `brightness`, as README.md tells it.
+// A spot that's too narrow for the pixels is widened. It keeps its light, and so a line's middle is
+// dimmer than `brightness`.
 
 import ../phosphor { Display }
 import ../src/settings { Glow, Settings }
-import ./helpers/commands { line, move }
-import ./helpers/displays { small, whole_image }
+import ./helpers/commands { dot, level_line, line, move }
+import ./helpers/displays { light_across_line, photograph, small, whole_image }
 
 // Draws a level line in one refresh, and returns the share of `brightness` in its brightest pixel.
 // The glow is so short that the refresh has all of its light.
@@ -64,4 +65,33 @@ test "a line's middle has the share that its spot's width in pixels gives" {
   // With an even number of rows, the grid's middle is just between two.
   expect share_in_middle(Settings { ..settings, image_height: 40, grid_height: 601 }, 300)
     .is_near(between, 0.01)
+}
+
+test "a line's total light follows the spot's width, even one that's far narrower than a pixel" {
+  settings = Settings {
+    ..small,
+    image_width: each(24, 32, 80),
+    image_height: each(9, 24, 60),
+    spot_width: each(0.001, 0.5, 1.4, 2.0),
+    brightness: 3.0,
+  }
+
+  var display = Display.new(settings)
+  display.submit(level_line(12))
+  _ = display.advance(1000)
+
+  pixel_area = 32.0 * 24.0 / F64(settings.image_width * settings.image_height)
+  total = whole_image(display, settings).sum(light => F64(light.red)) * pixel_area
+  expect (total / (24.0 * light_across_line(settings))).is_near(1.0, 1e-5)
+}
+
+test "a narrow spot is widened to about 1.4 pixels" {
+  var display = Display.new(Settings { ..small, spot_width: each(0.001, 1.4) })
+  display.submit([dot(9, 9, duration: 100)])
+  photo = photograph(edit display, 1000)
+
+  // A Gaussian that's 1.41 wide at half of its peak is down to a quarter, 1 from its center.
+  for (x, y) in [(8, 9), (10, 9), (9, 8), (9, 10)] {
+    expect (photo.at(x, y).red / photo.at(9, 9).red).is_near(0.25, 0.002)
+  }
 }

@@ -1,12 +1,47 @@
-// A picture of thousands of short dashes. Each has a square of the screen to itself, so that one
-// that's lost or repeated can't hide among the others.
+// A picture that's too complex for one refresh flickers, and loses none of its lines.
 
 import ../phosphor { Display }
 import ../src/settings { Settings }
 import ../src/stroke { Command }
-import ./helpers/commands { line, move }
-import ./helpers/displays { light_across_line, small, whole_image }
+import ./helpers/commands { level_line, line, move }
+import ./helpers/displays { light_across_line, photograph, small, whole_image }
 
+// Asks for a picture at each of twelve refreshes, and marks the frames in which its first line
+// flashes. Each of its lines takes 288 ns, with the move back.
+fn flashes(lines: Int) -> Text {
+  var display = Display.new(small), marks = ""
+  for refresh in 0..12 {
+    for i in 0..lines {
+      display.submit(level_line(if i == 0 { 5 } else { 12 }, due: refresh * 1000))
+    }
+
+    marks.push(
+      if photograph(edit display, (refresh + 1) * 1000).at(16, 5).red > 0.5 { '#' } else { '.' }
+    )
+  }
+
+  marks
+}
+
+test "a simple picture is steady, and one that's too complex flickers" {
+  expect flashes(3) == "############"
+  expect flashes(7) == "#.#.#.#.#.#."
+  expect flashes(14) == "#...#...#..."
+}
+
+test "each line of a picture that takes many refreshes gives all of its light" {
+  var display = Display.new(small), totals = [F32(0); 4]
+  for i in 0..40 { display.submit(level_line(i32(3 + i % 4 * 5))) }
+  for frame in 1..=13 {
+    photo = photograph(edit display, frame * 1000)
+    for row in 0..4 { totals[row] += photo.at(16, 3 + row * 5).red }
+  }
+
+  expect totals.all(total => total.is_near(10.0, 0.05))
+}
+
+// A picture of thousands of short dashes. Each has a square of the screen to itself, so that one
+// that's lost or repeated can't hide among the others.
 const columns = 60
 const rows = 50
 const dashes = columns * rows
