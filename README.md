@@ -174,7 +174,7 @@ A lifted pen adds nothing that could be measured. A held one has added about 50 
 
 ## How exact the light is
 
-These figures are tested, and not proved. They compare one glow of a stroke on the screen with a plain integral along its path, and give the worst pixel's error as a share of that frame's brightest pixel (tests/integral.tests).
+These figures are tested, and not proved. They compare one glow of a stroke on the screen with a plain integral along its path, and give the worst pixel's error as a share of that frame's brightest pixel (tests/light_integral.tests).
 
 A line is drawn in hops of up to a quarter of the spot's width. Call a time *brief* if it's under 1 ms, and also too short for the beam to move by the spot's width. That's 2 µs by default, at full speed.
 
@@ -229,9 +229,9 @@ These are about calls that return, and don't rule out the failures at run time t
 ## What's only tested
 
 - The light itself: its place, brightness, fading and flicker, and how the settings give the spot, the beam's power and the glows' colors. Besides the figures above, drawings of several commands, which may leave the screen, are compared with a simulation of each nanosecond. That's on one small display, in frames that end after the drawing does. On that display, any short frames have to average out to one long one.
-- That a window keeps a dim picture's light at any frame rate, to within a step of sRGB in each frame (tests/model.tests and tests/window.tests).
+- That a window keeps a dim picture's light at any frame rate, to within a step of sRGB in each frame (tests/window.tests).
 - That a line gives the light of its exact time, and a straight stroke the same light however it's cut into lines. Both are tested to a millionth, at drawing speeds from 1 to `INT64_MAX` (tests/fast_lines.tests).
-- That after a change of speeds, a picture adds the light that it would on a display that was made with them, to a millionth, even behind a backlog (tests/model.tests). A straight stroke also keeps its light if the speeds change between its lines.
+- That after a change of speeds, a picture adds the light that it would on a display that was made with them, to a millionth, even behind a backlog (tests/speeds.tests). A straight stroke also keeps its light if the speeds change between its lines.
 - That every stroke's light adds up: for each of 3,000 dashes, from on time to years late, and for 3 million strokes together.
 - That every pixel of a 1920 × 1200 image is lit and fades.
 - That a narrow spot keeps its total light, and how much it dims a line's middle (tests/narrow_spot.tests).

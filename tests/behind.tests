@@ -5,7 +5,8 @@ import ../phosphor { Display, Report }
 import ../src/settings { Settings }
 import ../src/stroke { Command }
 import ./helpers/commands { dot, millisecond, move, second, sweeps }
-import ./helpers/displays { tiny }
+import ./helpers/displays { small, tiny }
+import ./helpers/drawings { Drawing, Frames, commands_for, plain_path, submit_drawing }
 import ./helpers/generated { any_size }
 
 // The beam is already at this dot, so it takes just its duration.
@@ -176,4 +177,27 @@ test "the shortest and the longest refresh periods are held for two periods too"
   expect reports(edit display, [period, begins, begins + 1])
     == [(false, period), (true, period + 1), (true, 0)]
   if begins + 1 < last { expect not display.advance(last).is_behind }
+}
+
+test "reports agree with a simulation of each nanosecond" (drawing: Drawing, frames: Frames) {
+  commands = commands_for(drawing)
+  (_, ends) = plain_path(drawing)
+  var display = Display.new(Settings { ..small, refresh_period: 200 }), now = 0
+  submit_drawing(edit display, drawing)
+
+  for length in frames {
+    until = now + length
+    report = display.advance(until)
+    expect report.finished == ends.count(end => (now == 0 or now < end) and end <= until)
+    expect report.pending == ends.count(end => end > until)
+
+    var lag = 0, was_late = false
+    for i, command in commands {
+      if ends[i] - command.due > 200 and 0 <= now - ends[i] < 400 { was_late = true }
+      if ends[i] > now { lag = max(lag, min(ends[i], until) - command.due) }
+    }
+
+    expect report.lag == lag and report.is_behind == (lag > 200 or was_late)
+    now = until
+  }
 }

@@ -1,5 +1,6 @@
-// Changing the beam's speeds, in cases that were worked out by hand.
+// Changing the beam's speeds, in cases that were worked out by hand and then in generated ones.
 
+import random
 import ../phosphor { Display, Report }
 import ../src/beam { BadCommand }
 import ../src/pen { Hit }
@@ -7,7 +8,11 @@ import ../src/screen { Light }
 import ../src/settings { Settings }
 import ../src/stroke { Command }
 import ./helpers/commands { dot, line, millisecond, move, stroke_hit, sweeps, the_stroke }
-import ./helpers/displays { image_of_frame, last_hits, total_light, whole_image }
+import ./helpers/displays {
+  bad_setting_in, faintest, image_of_frame, last_hits, photograph, small, total_light, whole_image,
+}
+import ./helpers/drawings { Drawing, FrameLength, commands_for, submit_drawing }
+import ./helpers/generated { Tube, any_size }
 
 const defaults = Settings {}
 
@@ -123,4 +128,48 @@ test "a slower beam is accepted with a queue that reaches the end of the clock" 
   display.set_speeds(defaults.draw_speed, defaults.move_speed)
   display.submit([line(1000, 0, due)])
   expect display.free_at() == Int.max_value()
+}
+
+test "after a change, a picture takes the time and adds the light that it would on a new display" (
+  earlier: Drawing,
+  picture: Drawing,
+  now: FrameLength,
+  seed: u64,
+) {
+  var rng = random.new(seed)
+  draw_speed = any_size(edit rng, 1, Int.max_value())
+  move_speed = any_size(edit rng, 1, Int.max_value())
+
+  // The earlier drawing may still be going on. It leaves the beam where a new one starts.
+  var changed = Display.new(small)
+  submit_drawing(edit changed, earlier)
+  changed.submit([move(0, 0, due: changed.free_at())])
+  _ = changed.advance(now)
+  var unchanged = copy changed, made = Display.new(Settings { ..small, draw_speed, move_speed })
+  changed.set_speeds(draw_speed, move_speed)
+
+  start = unchanged.free_at()
+  commands = commands_for(picture).map(command => Command { ..command, due: start + command.due })
+  changed.submit(commands)
+  made.submit(commands)
+  _ = made.advance(now)
+  expect changed.free_at() == max(start, made.free_at())
+
+  end = changed.free_at()
+  for until in [start + 1 + rng.below(end - start + 1), end + 100] {
+    (before, added) = (photograph(edit unchanged, until), photograph(edit made, until))
+    for i, light in photograph(edit changed, until).pixels {
+      red = before.pixels[i].red + added.pixels[i].red
+      green = before.pixels[i].green + added.pixels[i].green
+      expect light.red.is_near(red, 1e-6 * light.red + F32(faintest))
+      expect light.green.is_near(green, 1e-6 * light.green + F32(faintest))
+    }
+  }
+}
+
+test "speeds are refused just as a new display refuses them" (tube: Tube, speeds: (Int, Int)) {
+  var display = Display.new(tube.settings()) catch :too_bright { return }
+  wanted = Settings { ..tube.settings(), draw_speed: speeds.0, move_speed: speeds.1 }
+  expect bad_setting_in(() => display.set_speeds(speeds.0, speeds.1))
+    == bad_setting_in(() => { _ = Display.new(wanted) })
 }

@@ -3,7 +3,8 @@
 import ../../phosphor { Display }
 import ../../src/pen { Hit }
 import ../../src/screen { Light }
-import ../../src/settings { Glow, Settings }
+import ../../src/settings { BadSetting, Glow, Settings }
+import ./commands { dot, level_line, line }
 
 // The defaults with an image of 8 by 8, for tests that hardly look at it.
 pub const tiny = Settings { image_width: 8, image_height: 8 }
@@ -90,4 +91,29 @@ pub const bell_area = 1.064467
 // The light in one grid unit of a line that's drawn at full speed in each refresh.
 pub fn light_across_line(settings: Settings) -> F64 {
   settings.brightness * settings.spot_width * bell_area
+}
+
+// The library drops a glow once it has faded below this, so that the screen gets back to black.
+pub const faintest = 1e-12
+
+// The small display in other colors. No two of their levels are the same, so none can be left
+// out or taken for another.
+pub const tinted = Settings {
+  ..small,
+  fast: Glow { ..small.fast, red: 0.2, green: 0.5, blue: 0.9 },
+  slow: Glow { ..small.slow, red: 0.7, green: 0.3, blue: 0.1 },
+}
+
+// A display of the small size after one frame, whose picture reaches its first pixel and its last.
+pub fn with_picture(settings: Settings) -> Display {
+  var display = Display.new(settings)
+  display.submit(level_line(5))
+  display.submit([dot(0, 23, duration: 200), line(31, 0, intensity: 90)])
+  _ = display.advance(1000)
+  display
+}
+
+pub fn bad_setting_in(call: fn() fails BadSetting) -> BadSetting? {
+  call() catch fault { return fault }
+  none
 }
