@@ -26,5 +26,18 @@ frame 185: caught up
 END
 test "$(cat "$snapshots"/*.ppm | wc -c)" -eq $((12 * (15 + 768 * 768 * 3)))
 
+# Takes the message that the demo has to quit with, and then its arguments.
+expect_demo_quits() {
+  message=$1
+  shift
+  status=0
+  dist/player "$@" 2> "$snapshots/errors" > /dev/null || status=$?
+  test $status -eq 1
+  echo "$message" | diff - "$snapshots/errors"
+}
+
+expect_demo_quits "player: usage: player FOLDER"
+expect_demo_quits "player: can't create a file in that folder" "$snapshots/missing"
+
 compile load
 dist/load

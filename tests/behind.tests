@@ -4,8 +4,8 @@ import random
 import ../phosphor { Display, Report }
 import ../src/settings { Settings }
 import ../src/stroke { Command }
-import ./helpers/commands { dot, millisecond, move, second, sweeps }
-import ./helpers/displays { small, tiny }
+import ./helpers/commands { command_to, dot, millisecond, move, second, sweeps }
+import ./helpers/displays { black, small, tiny, whole_image }
 import ./helpers/drawings { Drawing, Frames, commands_for, plain_path, submit_drawing }
 import ./helpers/generated { any_size }
 
@@ -80,6 +80,21 @@ test "a command that's submitted late counts, even if it takes no time" {
   display.submit([move(0, 0)])
   expect reports(edit display, [110_000_000, 133_333_334, 140_000_000])
     == [(true, 100_000_000), (true, 0), (false, 0)]
+}
+
+test "a slow move falls behind, though it leaves no light and has no hit" {
+  settings = Settings {}
+  var display = Display.new(settings)
+  display.hold_pen(150, 200, 10)
+  display.submit([command_to(:move, 300, 400, duration: 20 * millisecond, intensity: 255)])
+
+  for (until, report) in [
+    (16_666_667, Report { finished: 0, pending: 1, lag: 16_666_667, is_behind: false }),
+    (33_333_334, Report { finished: 1, pending: 0, lag: 20_000_000, is_behind: true }),
+  ] {
+    expect display.advance(until) == report
+    expect whole_image(display, settings).all(light => light == black) and display.hit_count() == 0
+  }
 }
 
 test "ten seconds of 20 ms pictures fall behind once, and stay behind" {

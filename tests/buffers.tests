@@ -13,3 +13,12 @@ test "a buffer that's too small is refused" {
   expect Display.new(tiny).read_pixels(edit pixels, Int.max_value()) fails :too_small
   expect Display.new(tiny).read_pixels(edit pixels, 7) fails :rows_overlap
 }
+
+test "rows that overlap are named before a buffer that's too small, and neither is written to" {
+  display = Display.new(tiny)
+  var pixels = List.filled(10, u32(7))
+  expect display.read_pixels(edit pixels, each(7, 0, -8)) fails :rows_overlap
+  expect pixels == List.filled(10, u32(7))
+  expect display.read_pixels(edit pixels, 8) fails :too_small
+  expect pixels == List.filled(10, u32(7))
+}

@@ -4,7 +4,7 @@ import ../phosphor { Display }
 import ../src/settings { Settings }
 import ../src/stroke { Action, Command }
 import ./helpers/commands { command_to, dot, level_line, line, move }
-import ./helpers/displays { Photo, black, photograph, small }
+import ./helpers/displays { Photo, black, image_of_frame, photograph, small, total_light }
 
 fn first_frame(commands: [Command]) -> Photo {
   var display = Display.new(small)
@@ -97,5 +97,18 @@ test "a very short line is as spread out as a moving spot would leave it" {
   for (x, level) in [(i32(6), F32(0.3805)), (i32(7), F32(0.4907))] {
     photo = first_frame([move(5, 5), line(x, 5)])
     expect photo.at(5, 5).red.is_near(level, 0.005)
+  }
+}
+
+test "a line of no length shines just as a dot does" {
+  settings = Settings {}
+  var dotted = Display.new(settings), lined = Display.new(settings)
+  dotted.submit([move(300, 400), command_to(:dot, 300, 400, duration: 5000, intensity: 200)])
+  lined.submit([move(300, 400), line(300, 400, duration: 5000, intensity: 200)])
+  expect dotted.free_at() == 130_000 and lined.free_at() == 130_000
+
+  for until in [127_000, 16_666_667] {
+    image = image_of_frame(edit dotted, settings, until)
+    expect total_light(image) > 0.0 and image == image_of_frame(edit lined, settings, until)
   }
 }

@@ -78,3 +78,35 @@ test "either glow alone can make a display too bright" {
   expect Display.new(Settings { ..bright, fast: Glow { ..bright.fast, decay } }) fails :too_bright
   expect Display.new(Settings { ..bright, slow: Glow { ..bright.slow, decay } }) fails :too_bright
 }
+
+test "of many bad settings, each is named once those before it are mended" {
+  good = default_settings()
+  var settings = Settings {
+    image_width: 0,
+    grid_height: 0,
+    move_speed: 0,
+    refresh_period: 0,
+    spot_width: 0.0,
+    brightness: -1.0,
+    fast: Glow { ..good.fast, decay: 0 },
+    slow: Glow { ..good.slow, red: 2.0 },
+  }
+
+  expect Display.new(settings) fails :image_size
+  settings.image_width = good.image_width
+  expect Display.new(settings) fails :grid_size
+  settings.grid_height = good.grid_height
+  expect Display.new(settings) fails :speed
+  settings.move_speed = good.move_speed
+  expect Display.new(settings) fails :refresh_period
+  settings.refresh_period = good.refresh_period
+  expect Display.new(settings) fails :spot_width
+  settings.spot_width = good.spot_width
+  expect Display.new(settings) fails :brightness
+  settings.brightness = good.brightness
+  expect Display.new(settings) fails :decay
+  settings.fast = good.fast
+  expect Display.new(settings) fails :color
+  settings.slow = good.slow
+  expect Display.new(settings) succeeds
+}
