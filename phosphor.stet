@@ -18,6 +18,11 @@ claim never uses Pen.new except [Display.new]
 // One display, whose clock starts at 0 and counts nanoseconds.
 pub type Display { beam: Beam, screen: Screen, pen: Pen }
 
+// Its settings as they are now. The screen has the fixed ones, and the beam has the speeds.
+spec fn Display.settings(self) -> Settings {
+  @screen.settings.with_speeds(@beam.speeds.draw, @beam.speeds.move)
+}
+
 // The methods that keep this claim it themselves, since the C header lists a `claim every method`
 // as not proved even when it is.
 spec fn Display.has_settings_of(self, other: Display) -> Bool {
@@ -67,10 +72,7 @@ export fn Display.new(settings: Settings) -> Display fails BadSetting {
   claim if fails reason { settings.fault() == reason }
 
   claim if succeeds {
-    result.beam.refresh_period == settings.refresh_period
-      and result.beam.speeds.draw == settings.draw_speed
-      and result.beam.speeds.move == settings.move_speed
-      and identical(result.screen.settings, settings)
+    result.beam.refresh_period == settings.refresh_period and identical(result.settings(), settings)
   }
 
   claim if succeeds {
@@ -104,7 +106,7 @@ export fn Display.new(settings: Settings) -> Display fails BadSetting {
 // them, along with this one's other settings. A refused call changes nothing.
 export fn Display.set_speeds(edit self, draw_speed: Int, move_speed: Int) fails BadSetting {
   // A new display claims the same of its settings.
-  spec wanted = Settings { ..old @screen.settings, draw_speed, move_speed }
+  spec wanted = Settings { ..(old self).settings(), draw_speed, move_speed }
   claim fails == (wanted.fault() is not none)
   claim if fails reason { wanted.fault() == reason }
 
@@ -123,8 +125,7 @@ export fn Display.set_speeds(edit self, draw_speed: Int, move_speed: Int) fails 
   claim @free_at() == (old self).free_at()
   claim every number: Int { @coming_hit(number) == (old self).coming_hit(number) }
 
-  settings = Settings { ..@screen.settings, draw_speed, move_speed }
-  if settings.fault() is some(fault) { fail fault }
+  if @screen.settings.fault_at(draw_speed, move_speed) is some(fault) { fail fault }
   @beam.set_speeds(Speeds { draw: draw_speed, move: move_speed })
 }
 

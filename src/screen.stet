@@ -3,9 +3,9 @@
 import ./axis { Axis }
 import ./beam { Trace }
 import ./glow { fading, fading_of_pulse }
-import ./settings { Settings }
+import ./settings { FixedSettings, Settings }
 import ./stroke { Glide }
-import ./travel { Nanoseconds, Speed, exact_travel_time }
+import ./travel { Nanoseconds, exact_travel_time }
 
 // For each glow, a pixel has the average light that it showed in the latest frame, and the charge
 // that it kept for later ones. A charge is light times nanoseconds. It's an array so that one
@@ -39,8 +39,7 @@ pub data Light { red: F32, green: F32, blue: F32 }
 pub type Screen {
   pub readonly across: Axis,
   pub readonly up: Axis,
-  // Those that it was made with. Their speeds aren't used, since each stroke has its own.
-  pub readonly settings: Settings,
+  pub readonly settings: FixedSettings,
   // How long a slow beam should stay on each spot, in nanoseconds.
   dwell: F64,
   // Row by row, from the top.
@@ -55,9 +54,10 @@ pub spec fn Screen.has_settings_of(self, other: Screen) -> Bool {
     and identical(@dwell, other.dwell)
 }
 
-pub fn Screen.new(settings: Settings) -> Screen {
-  require settings.fault() is none
+pub fn Screen.new(wanted: Settings) -> Screen {
+  require wanted.fault() is none
 
+  settings = wanted.fixed()
   across = Axis.new(settings.grid_width, settings.image_width, settings.spot_deviation())
   up = Axis.new(settings.grid_height, settings.image_height, settings.spot_deviation())
   cells = List.filled(across.pixels * up.pixels, [0.0; 4])
@@ -86,10 +86,9 @@ pub fn Screen.expose(edit self, trace: Trace, frame: Frame) {
   // Whatever part of the trace is lit gets drawn once, and that's the only change.
   claim Screen.draw.calls.size
     == if is_switched_off(trace) or trace.start == trace.end { 0 } else { 1 }
-  claim before Screen.draw(screen, drawn, draw_speed, first, last, span) {
+  claim before Screen.draw(screen, drawn, first, last, span) {
     identical(screen, old self)
       and drawn.is_lit_part_of(trace.stroke)
-      and draw_speed == trace.stroke.speeds.draw
       and first == max(trace.start, drawn.start)
       and last == trace.end
       and span == frame
@@ -100,7 +99,7 @@ pub fn Screen.expose(edit self, trace: Trace, frame: Frame) {
 
   glide = trace.stroke.glide() else return
   (start, end) = (max(trace.start, glide.start), min(trace.end, glide.end))
-  if start < end { @draw(glide, trace.stroke.speeds.draw, start, end, frame) }
+  if start < end { @draw(glide, start, end, frame) }
 }
 
 pub spec fn is_switched_off(trace: Trace) -> Bool {
@@ -112,14 +111,7 @@ pub spec fn is_switched_off(trace: Trace) -> Bool {
 
 // Draws the part of a glide from `start` to `end`. The spots are laid out along the whole glide,
 // each with an equal share of its time, so that a frame's end leaves no seam in a line.
-fn Screen.draw(
-  edit self,
-  glide: Glide,
-  draw_speed: Speed,
-  start: Nanoseconds,
-  end: Nanoseconds,
-  frame: Frame,
-) {
+fn Screen.draw(edit self, glide: Glide, start: Nanoseconds, end: Nanoseconds, frame: Frame) {
   (from_x, to_x) = (@across.position(glide.from.x), @across.position(glide.to.x))
   (from_y, to_y) = (@up.position(glide.from.y), @up.position(glide.to.y))
   length = ((to_x - from_x) / @across.deviation).hypot((to_y - from_y) / @up.deviation)
@@ -138,9 +130,9 @@ fn Screen.draw(
   if first >= last { return }
 
   // A line's time was rounded up to a nanosecond, so it's dimmed to give its exact time's light.
-  shortest = exact_travel_time(glide.from, glide.to, draw_speed)
+  shortest = exact_travel_time(glide.from, glide.to, glide.draw_speed)
   dimming = max(shortest, F64(glide.command.duration)) / F64(glide.end - glide.start)
-  power = @settings.power_at(draw_speed) * F64(glide.command.intensity) / 255.0 * dimming
+  power = @settings.power_at(glide.draw_speed) * F64(glide.command.intensity) / 255.0 * dimming
   for spot in spot_number(first)..spot_number(last) {
     leaves_at = min(F64(spot + 1) * time_per_spot, last_time)
     duration = leaves_at - max(F64(spot) * time_per_spot, first_time)

@@ -74,19 +74,67 @@ pub type BadSetting =
   // Together, the settings let more light build up in a pixel than a float can hold.
   | too_bright
 
-pub fn Settings.fault(self) -> BadSetting? {
+// All of the settings but the speeds, which are the only ones that a player can change. A display
+// keeps just these, and each of its strokes has the speeds that apply to it.
+pub data FixedSettings {
+  image_width: Int,
+  image_height: Int,
+  grid_width: i32,
+  grid_height: i32,
+  refresh_period: Int,
+  spot_width: F64,
+  brightness: F64,
+  fast: Glow,
+  slow: Glow,
+}
+
+pub fn Settings.fixed(self) -> FixedSettings {
+  FixedSettings {
+    image_width: @image_width,
+    image_height: @image_height,
+    grid_width: @grid_width,
+    grid_height: @grid_height,
+    refresh_period: @refresh_period,
+    spot_width: @spot_width,
+    brightness: @brightness,
+    fast: @fast,
+    slow: @slow,
+  }
+}
+
+// What a player would ask for, to get a new display with these settings and speeds.
+pub spec fn FixedSettings.with_speeds(self, draw_speed: Int, move_speed: Int) -> Settings {
+  Settings {
+    image_width: @image_width,
+    image_height: @image_height,
+    grid_width: @grid_width,
+    grid_height: @grid_height,
+    draw_speed,
+    move_speed,
+    refresh_period: @refresh_period,
+    spot_width: @spot_width,
+    brightness: @brightness,
+    fast: @fast,
+    slow: @slow,
+  }
+}
+
+pub fn Settings.fault(self) -> BadSetting? { @fixed().fault_at(@draw_speed, @move_speed) }
+
+// Why no display can have these settings along with these speeds, or none if one can.
+pub fn FixedSettings.fault_at(self, draw_speed: Int, move_speed: Int) -> BadSetting? {
   if not (1 <= @image_width <= max_image_side and 1 <= @image_height <= max_image_side) {
     return :image_size
   }
 
   if @grid_width < 1 or @grid_height < 1 { return :grid_size }
-  if @draw_speed < 1 or @move_speed < 1 { return :speed }
+  if draw_speed < 1 or move_speed < 1 { return :speed }
   if @refresh_period < 1 { return :refresh_period }
   if not 0.0 < @spot_width <= F64(min(@grid_width, @grid_height)) { return :spot_width }
   if not @brightness >= 0.0 { return :brightness }
   if (@fast.fault() else @slow.fault()) is some(fault) { return fault }
 
-  charge = @power_at(@draw_speed) * F64(max(@fast.decay, @slow.decay))
+  charge = @power_at(draw_speed) * F64(max(@fast.decay, @slow.decay))
   if charge <= most_charge { none } else { :too_bright }
 }
 
@@ -96,10 +144,10 @@ fn Glow.fault(self) -> BadSetting? {
 }
 
 // The spot's standard deviation, in grid units.
-pub fn Settings.spot_deviation(self) -> F64 { @spot_width / deviations_per_width }
+pub fn FixedSettings.spot_deviation(self) -> F64 { @spot_width / deviations_per_width }
 
 // The charge that a beam with this drawing speed delivers in a nanosecond, at full intensity.
-pub fn Settings.power_at(self, draw_speed: Int) -> F64 {
+pub fn FixedSettings.power_at(self, draw_speed: Int) -> F64 {
   // In one refresh, the beam has to light a line of this length and width to `brightness`.
   length = F64(draw_speed) * F64(@refresh_period) / F64(nanoseconds_per_second)
   width = @spot_deviation() * tau.sqrt()

@@ -65,13 +65,21 @@ pub fn Command.target(self) -> Point {
 }
 
 // The part of a stroke in which the beam is switched on.
-pub data Glide { command: Command, from: Point, to: Point, start: Nanoseconds, end: Nanoseconds }
-  where start < end
+pub data Glide {
+  command: Command,
+  // The stroke's own, which sets the beam's power.
+  draw_speed: Speed,
+  from: Point,
+  to: Point,
+  start: Nanoseconds,
+  end: Nanoseconds,
+} where start < end
 
 pub spec fn Glide.is_lit_part_of(self, stroke: Stroke) -> Bool {
   command = stroke.command
   @to == Point { x: command.x, y: command.y }
     and @command == command
+    and @draw_speed == stroke.speeds.draw
     and @end == stroke.end
     and if command.kind() == :dot {
       @from == @to and @start == stroke.arrival
@@ -96,7 +104,7 @@ pub fn Stroke.glide(self) -> Glide? {
   }
 
   if @command.intensity == 0 or start == @end { return none }
-  Glide { command: @command, from, to, start, end: @end }
+  Glide { command: @command, draw_speed: @speeds.draw, from, to, start, end: @end }
 }
 
 fn Speeds.limit(self, action: Action) -> Speed {
