@@ -1,11 +1,12 @@
 // Simulates the moving beam and the fading glow of an early line-drawing display. The player
 // submits timed commands, and advances the display to the end of each of its own frames.
 
-import ./src/beam { BadCommand, Beam }
+import ./src/beam { Beam }
+import ./src/command { BadCommand, Command }
 import ./src/pen { Hit, Pen }
 import ./src/screen { Frame, Light, Screen }
 import ./src/settings { BadSetting, Settings }
-import ./src/stroke { Command, Speeds }
+import ./src/stroke { Speeds }
 import ./src/tone
 import ./src/travel { Point }
 
@@ -136,24 +137,24 @@ export fn Display.submit(edit self, commands: [Command]) fails BadCommand {
   claim @beam.finished == old @beam.finished and identical(@pen, old @pen)
 
   // A batch is refused just if it has a fault, and the refusal names the first bad command.
+  claim if succeeds {
+    every command in commands { command.is_well_formed() }
+  }
+
   claim if succeeds { (old @beam).are_in_turn(commands) }
   claim if fails bad { (old @beam).is_fair_refusal(bad, commands) }
   claim if fails { identical(self, old self) }
 
-  // An unknown action never gets in, and it's named before any other fault of its command.
-  claim if succeeds {
-    every command in commands { command.action <= 2 }
-  }
-
+  // An unknown action is named before any other fault of its command.
   claim if fails bad {
-    (bad.reason is :unknown_action) == (commands[bad.index].action > 2)
+    (bad.reason is :unknown_action) == (not commands[bad.index].has_known_action())
   }
 
   spec waiting = old @beam.queue.size
   claim every i in 0..waiting { @beam.queue[i] == (old @beam.queue)[i] }
   claim if succeeds {
     @beam.queue.size == waiting + commands.size
-      and every i, command in commands { @beam.queue[waiting + i].command == command }
+      and every i, command in commands { @beam.queue[waiting + i].command.is_same_as(command) }
   }
 
   claim every i in waiting..@beam.queue.size { @beam.queue[i].speeds == @beam.speeds }

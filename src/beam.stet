@@ -1,21 +1,9 @@
 // The beam's queue of strokes, which it works through one frame at a time.
 
+import ./command { BadCommand, CheckedCommand, Command, Reason }
 import ./room { Room }
-import ./stroke { Action, Command, Speeds, Stroke, plan }
+import ./stroke { Speeds, Stroke, outlasts_clock, plan }
 import ./travel { Nanoseconds, Point }
-
-pub type Reason =
-  // Its `due` or its `duration` is below 0.
-  | negative_time
-  // It's due earlier than the command before it, which may be in an earlier batch.
-  | out_of_order
-  // It would end after the clock does, some 292 years in.
-  | past_end_of_clock
-  // Its `action` isn't a move, a line or a dot. This comes before any other fault that it has.
-  | unknown_action
-
-// Why a batch was refused. `index` is the position in it of the first command that's at fault.
-pub data BadCommand { index: Int, reason: Reason }
 
 // The part of a stroke that falls in one frame.
 pub data Trace { stroke: Stroke, start: Nanoseconds, end: Nanoseconds }
@@ -48,7 +36,7 @@ pub type Beam {
 }
   // The beam does one thing at a time, and never jumps.
   claim every i in 1..@queue.size { precedes(@queue[i - 1], @queue[i]) }
-  claim every i in 1..@queue.size { @queue[i].from == @queue[i - 1].command.target() }
+  claim every i in 1..@queue.size { @queue[i].from == @queue[i - 1].command.target }
   claim every stroke in @queue { stroke.end >= @now and stroke.is_paced() }
   claim every stroke in @finished { stroke.end <= @now }
   claim @finished_count == @finished.size
@@ -74,14 +62,15 @@ spec fn is_last_late_end(last: Nanoseconds?, strokes: [Stroke], period: Int) -> 
 // since light in a frame that has already been shown would be lost.
 pub spec fn follows(next: Stroke, previous: Stroke, now: Int) -> Bool {
   precedes(previous, next)
-    and next.from == previous.command.target()
+    and next.from == previous.command.target
     and next.start == max(next.command.due, max(previous.end, now))
 }
 
 // The beam begins as if it had just been moved to the origin.
 pub fn Beam.new(speeds: Speeds, refresh_period: Nanoseconds) -> Beam {
-  command = Command { due: 0, action: Action.move.code(), x: 0, y: 0 }
-  newest = Stroke { command, speeds, from: command.target(), start: 0, arrival: 0, end: 0 }
+  origin = Point { x: 0, y: 0 }
+  command = CheckedCommand { due: 0, action: :move, target: origin, intensity: 0, duration: 0 }
+  newest = Stroke { command, speeds, from: origin, start: 0, arrival: 0, end: 0 }
   Beam {
     speeds,
     refresh_period,
@@ -118,22 +107,20 @@ pub fn Beam.free_at(self) -> Nanoseconds {
   max(@now, @newest.end)
 }
 
-// Whether no command has an unknown action or a negative time, or is due before the one ahead of
-// it.
+// Whether no command is due before the one ahead of it.
 pub spec fn Beam.are_in_turn(self, commands: [Command]) -> Bool {
   every i, command in commands {
-    ahead = if i == 0 { @newest.command } else { commands[i - 1] }
-    command.kind() is not none
-      and command.due >= 0
-      and command.duration >= 0
-      and command.due >= ahead.due
+    command.due >= if i == 0 { @newest.command.due } else { commands[i - 1].due }
   }
 }
 
 // Whether the commands before the blamed one could all be drawn, and it has the fault that's named.
+// An unknown action is named before any other fault.
 pub spec fn Beam.is_fair_refusal(self, bad: BadCommand, commands: [Command]) -> Bool {
   0 <= bad.index < commands.size
+    and every command in commands[..bad.index] { command.is_well_formed() }
     and @are_in_turn(commands[..bad.index])
+    and (bad.reason is :unknown_action or commands[bad.index].has_known_action())
     and any strokes: List<Stroke> {
       @is_plan_for(strokes, commands[..bad.index])
         and @has_fault(commands[bad.index], bad.reason, strokes.last() else @newest)
@@ -141,20 +128,24 @@ pub spec fn Beam.is_fair_refusal(self, bad: BadCommand, commands: [Command]) -> 
 }
 
 spec fn Beam.has_fault(self, command: Command, reason: Reason, previous: Stroke) -> Bool {
-  if command.kind() is none { return reason is :unknown_action }
-
   match reason {
-    :unknown_action => false
+    :unknown_action => not command.has_known_action()
     :negative_time => command.due < 0 or command.duration < 0
     :out_of_order => command.due < previous.command.due
-    :past_end_of_clock =>
-      command.outlasts_clock(previous.command.target(), max(@now, previous.end), @speeds)
+    :past_end_of_clock => any checked: CheckedCommand {
+      checked.is_same_as(command)
+        and outlasts_clock(checked, previous.command.target, max(@now, previous.end), @speeds)
+    }
   }
 }
 
 // Queues all of the commands, or else none of them.
 pub fn Beam.submit(edit self, commands: [Command]) fails BadCommand {
   claim if fails { identical(self, old self) }
+  claim if succeeds {
+    every command in commands { command.is_well_formed() }
+  }
+
   claim if succeeds { (old self).are_in_turn(commands) }
   claim if fails bad { (old self).is_fair_refusal(bad, commands) }
   claim @now == old @now
@@ -164,7 +155,7 @@ pub fn Beam.submit(edit self, commands: [Command]) fails BadCommand {
   claim if succeeds { @queue.size == waiting + commands.size }
   claim every i in 0..waiting { @queue[i] == (old @queue)[i] }
   claim if succeeds {
-    every i, command in commands { @queue[waiting + i].command == command }
+    every i, command in commands { @queue[waiting + i].command.is_same_as(command) }
   }
 
   claim every i in waiting..@queue.size { @queue[i].speeds == @speeds }
@@ -184,7 +175,7 @@ pub fn Beam.submit(edit self, commands: [Command]) fails BadCommand {
 
 spec fn Beam.is_plan_for(self, strokes: [Stroke], commands: [Command]) -> Bool {
   strokes.size == commands.size and every j, stroke in strokes {
-    stroke.command == commands[j]
+    stroke.command.is_same_as(commands[j])
       and stroke.speeds == @speeds
       and stroke.is_paced()
       and follows(stroke, if j == 0 { @newest } else { strokes[j - 1] }, @now)
@@ -193,20 +184,23 @@ spec fn Beam.is_plan_for(self, strokes: [Stroke], commands: [Command]) -> Bool {
 
 fn Beam.plan_all(self, commands: [Command]) -> List<Stroke> fails BadCommand {
   claim if succeeds { @is_plan_for(result, commands) }
+  claim if succeeds {
+    every command in commands { command.is_well_formed() }
+  }
+
   claim if succeeds { @are_in_turn(commands) }
   claim if fails bad { @is_fair_refusal(bad, commands) }
 
   var strokes = List<Stroke>(), previous = @newest
-  for index, command in commands {
+  for index, given in commands {
     invariant previous == if index == 0 { @newest } else { strokes[index - 1] }
 
-    if command.kind() is none { fail BadCommand { index, reason: :unknown_action } }
-    if command.due < 0 or command.duration < 0 { fail BadCommand { index, reason: :negative_time } }
+    command = given.checked() catch reason { fail BadCommand { index, reason } }
 
     // Such a command would have to be drawn either out of turn or later than the player meant.
     if command.due < previous.command.due { fail BadCommand { index, reason: :out_of_order } }
 
-    previous = plan(command, previous.command.target(), max(@now, previous.end), @speeds)
+    previous = plan(command, previous.command.target, max(@now, previous.end), @speeds)
       else fail BadCommand { index, reason: :past_end_of_clock }
     strokes.push(previous)
   }

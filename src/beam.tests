@@ -9,7 +9,8 @@ fn line_to(x: i32, due: Int = 0) -> Command { line(x, 0, due) }
 
 // Advances, and returns each trace's target, start and end.
 fn Beam.run(edit self, until: Nanoseconds) -> List<(Int, Int, Int)> {
-  @advance(until).map(trace => (Int(trace.stroke.command.x), Int(trace.start), Int(trace.end)))
+  @advance(until)
+    .map(trace => (Int(trace.stroke.command.target.x), Int(trace.start), Int(trace.end)))
 }
 
 test "a command that spans three frames is resumed where it left off" {

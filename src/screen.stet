@@ -104,9 +104,9 @@ pub fn Screen.expose(edit self, trace: Trace, frame: Frame) {
 
 pub spec fn is_switched_off(trace: Trace) -> Bool {
   command = trace.stroke.command
-  command.kind() == :move
+  command.action == :move
     or command.intensity == 0
-    or (command.kind() == :dot and trace.end <= trace.stroke.arrival)
+    or (command.action == :dot and trace.end <= trace.stroke.arrival)
 }
 
 // Draws the part of a glide from `start` to `end`. The spots are laid out along the whole glide,

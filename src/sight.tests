@@ -6,7 +6,7 @@ fn view_at(x: i32, y: i32, radius: Radius = 10) -> View {
 
 fn glide(from: (i32, i32), to: (i32, i32), duration: Int) -> Glide {
   Glide {
-    command: line(to.0, to.1),
+    command: line(to.0, to.1).checked(),
     draw_speed: 1,
     from: Point { x: from.0, y: from.1 },
     to: Point { x: to.0, y: to.1 },

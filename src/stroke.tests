@@ -4,7 +4,7 @@ import ../tests/helpers/commands { command_to }
 // to move along.
 fn times(action: Action, due: Int, duration: Int, free_at: Nanoseconds) -> (Int, Int, Int)? {
   speeds = Speeds { draw: 1_000_000_000, move: 4_000_000_000 }
-  command = command_to(action, 70, 90, due, duration)
+  command = command_to(action, 70, 90, due, duration).checked()
   stroke = try plan(command, Point { x: 10, y: 10 }, free_at, speeds)
   (stroke.start, stroke.arrival, stroke.end)
 }

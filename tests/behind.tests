@@ -2,8 +2,8 @@
 
 import random
 import ../phosphor { Display, Report }
+import ../src/command { Command }
 import ../src/settings { Settings }
-import ../src/stroke { Command }
 import ./helpers/commands { command_to, dot, millisecond, move, second, sweeps }
 import ./helpers/displays { black, small, tiny, whole_image }
 import ./helpers/drawings { Drawing, Frames, commands_for, plain_path, submit_drawing }

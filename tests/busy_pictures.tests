@@ -1,8 +1,8 @@
 // A picture that's too complex for one refresh flickers, and loses none of its lines.
 
 import ../phosphor { Display }
+import ../src/command { Command }
 import ../src/settings { Settings }
-import ../src/stroke { Command }
 import ./helpers/commands { level_line, line, move }
 import ./helpers/displays { light_across_line, photograph, small, whole_image }
 

@@ -1,8 +1,8 @@
 // A panic would end the player's process, so whatever C can pass has to be drawn or refused.
 
 import ../phosphor { Display }
+import ../src/command { Action, Command }
 import ../src/settings { Settings }
-import ../src/stroke { Action, Command }
 import ./helpers/commands { command_to, dot, line, move }
 import ./helpers/displays { bad_setting_in, black, small }
 import ./helpers/generated { Tube }

@@ -2,8 +2,8 @@
 
 import random { Rng }
 import ../phosphor { Display }
+import ../src/command { Action, Command }
 import ../src/settings { Settings }
-import ../src/stroke { Action, Command }
 import ./helpers/commands { command_to, line, move, second }
 import ./helpers/displays {
   image_of_frame, light_across_line, photograph, small, total_light, whole_image,

@@ -1,8 +1,8 @@
 // Where the beam leaves light, how much, and how it fades, in cases that were worked out by hand.
 
 import ../phosphor { Display }
+import ../src/command { Action, Command }
 import ../src/settings { Settings }
-import ../src/stroke { Action, Command }
 import ./helpers/commands { command_to, dot, level_line, line, move }
 import ./helpers/displays { Photo, black, image_of_frame, photograph, small, total_light }
 

@@ -3,8 +3,8 @@
 
 import random { Rng }
 import ../phosphor { Display }
+import ../src/command { Action }
 import ../src/settings { Glow, Settings }
-import ../src/stroke { Action }
 import ../src/travel { Point }
 import ./helpers/commands { command_to, millisecond, move, second }
 import ./helpers/displays { bell_area, small, whole_image }

@@ -1,9 +1,9 @@
 // What a light pen reports, in cases that were worked out by hand.
 
 import ../phosphor { Display }
+import ../src/command { Command }
 import ../src/pen { Hit }
 import ../src/settings { Settings }
-import ../src/stroke { Command }
 import ./helpers/commands { dot, line, millisecond, move, stroke_hit, sweeps, the_stroke }
 import ./helpers/displays { hits_of_frame, last_hits, no_hit, tiny }
 

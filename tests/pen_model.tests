@@ -3,9 +3,9 @@
 import big { Integer }
 import random { Rng }
 import ../phosphor { Display }
+import ../src/command { Action, Command }
 import ../src/pen { Hit }
 import ../src/settings { Settings }
-import ../src/stroke { Action, Command }
 import ./helpers/commands { action_of, command_to }
 import ./helpers/displays { last_hits, whole_image }
 import ./helpers/generated { any_size }

@@ -2,8 +2,8 @@
 
 import random
 import ../phosphor { Display }
+import ../src/command { Command }
 import ../src/settings { Glow, Settings }
-import ../src/stroke { Command }
 import ./helpers/commands { dot, second }
 import ./helpers/displays { small, whole_image }
 import ./helpers/generated { any_size }

@@ -2,11 +2,10 @@
 
 import random
 import ../phosphor { Display, Report }
-import ../src/beam { BadCommand }
+import ../src/command { BadCommand, Command }
 import ../src/pen { Hit }
 import ../src/screen { Light }
 import ../src/settings { Settings }
-import ../src/stroke { Command }
 import ./helpers/commands { dot, line, millisecond, move, stroke_hit, sweeps, the_stroke }
 import ./helpers/displays {
   bad_setting_in, faintest, image_of_frame, last_hits, photograph, small, total_light, whole_image,

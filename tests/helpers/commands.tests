@@ -1,7 +1,7 @@
 // Commands for tests to draw, and the units of their times.
 
+import ../../src/command { Action, Command }
 import ../../src/pen { Hit }
-import ../../src/stroke { Action, Command }
 
 pub const millisecond = 1_000_000
 pub const second = 1_000_000_000
@@ -14,7 +14,7 @@ pub fn command_to(
   duration: Int = 0,
   intensity: u8 = 255,
 ) -> Command {
-  Command { due, action: action.code(), x, y, intensity, duration }
+  Command { due, action: u8(Int(action)), x, y, intensity, duration }
 }
 
 pub fn move(x: i32, y: i32, due: Int = 0) -> Command { command_to(:move, x, y, due) }

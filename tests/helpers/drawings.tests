@@ -1,7 +1,7 @@
 // Drawings for the small display that a test can generate, and a plain simulation of their beam.
 
 import ../../phosphor { Display }
-import ../../src/stroke { Action, Command }
+import ../../src/command { Action, Command }
 import ./commands { action_of, command_to, second }
 
 // This reaches past each edge of the small display.
