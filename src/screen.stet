@@ -3,9 +3,10 @@
 import ./axis { Axis }
 import ./beam { Trace }
 import ./glow { fading, fading_of_pulse }
+import ./hops { Hops, Stretch, dwell_for }
 import ./settings { FixedSettings, Settings }
 import ./stroke { Glide }
-import ./travel { Nanoseconds, exact_travel_time }
+import ./travel { Nanoseconds }
 
 // For each glow, a pixel has the average light that it showed in the latest frame, and the charge
 // that it kept for later ones. A charge is light times nanoseconds. It's an array so that one
@@ -21,16 +22,6 @@ const slow_charge = 3
 // would otherwise fade into the subnormal floats, which many processors are slow at.
 const least_charge = 1e-12
 
-// A line is drawn as a row of spots, which are between these many standard deviations apart.
-const widest_spacing = 0.6
-const closest_spacing = 0.02
-
-// Within those limits, a slow beam gets this many spots in a refresh, so that it isn't seen to hop.
-const spots_per_refresh = 100.0
-
-// A longer refresh counts as 1/60 s, since the player's frames don't get longer with it.
-const longest_refresh = 16_666_667
-
 pub data Frame { start: Nanoseconds, end: Nanoseconds } where start < end
 
 // A color in linear light, which has no upper limit.
@@ -40,7 +31,7 @@ pub type Screen {
   pub readonly across: Axis,
   pub readonly up: Axis,
   pub readonly settings: FixedSettings,
-  // How long a slow beam should stay on each spot, in nanoseconds.
+  // How long a slow beam should stay on each hop, in nanoseconds.
   dwell: F64,
   // Row by row, from the top.
   cells: List<Cell>,
@@ -61,7 +52,7 @@ pub fn Screen.new(wanted: Settings) -> Screen {
   across = Axis.new(settings.grid_width, settings.image_width, settings.spot_deviation())
   up = Axis.new(settings.grid_height, settings.image_height, settings.spot_deviation())
   cells = List.filled(across.pixels * up.pixels, [0.0; 4])
-  dwell = F64(min(settings.refresh_period, longest_refresh)) / spots_per_refresh
+  dwell = dwell_for(settings.refresh_period)
   Screen { across, up, settings, dwell, cells }
 }
 
@@ -86,11 +77,11 @@ pub fn Screen.expose(edit self, trace: Trace, frame: Frame) {
   // Whatever part of the trace is lit gets drawn once, and that's the only change.
   claim Screen.draw.calls.size
     == if is_switched_off(trace) or trace.start == trace.end { 0 } else { 1 }
-  claim before Screen.draw(screen, drawn, first, last, span) {
+  claim before Screen.draw(screen, drawn, start, end, span) {
     identical(screen, old self)
       and drawn.is_lit_part_of(trace.stroke)
-      and first == max(trace.start, drawn.start)
-      and last == trace.end
+      and start == max(trace.start, drawn.start)
+      and end == trace.end
       and span == frame
   }
 
@@ -109,49 +100,30 @@ pub spec fn is_switched_off(trace: Trace) -> Bool {
     or (command.action == :dot and trace.end <= trace.stroke.arrival)
 }
 
-// Draws the part of a glide from `start` to `end`. The spots are laid out along the whole glide,
-// each with an equal share of its time, so that a frame's end leaves no seam in a line.
-fn Screen.draw(edit self, glide: Glide, start: Nanoseconds, end: Nanoseconds, frame: Frame) {
-  (from_x, to_x) = (@across.position(glide.from.x), @across.position(glide.to.x))
-  (from_y, to_y) = (@up.position(glide.from.y), @up.position(glide.to.y))
-  length = ((to_x - from_x) / @across.deviation).hypot((to_y - from_y) / @up.deviation)
-  spots = spots_in_line(length, F64(glide.end - glide.start) / @dwell)
-  time_per_spot = F64(glide.end - glide.start) / spots
+// Draws the part of a glide from `start` to `end`, by stamping a pulse of light at each hop.
+simd fn Screen.draw(edit self, glide: Glide, start: Nanoseconds, end: Nanoseconds, frame: Frame) {
+  hops = Hops.new(glide, @across, @up, @dwell)
+  lit = Stretch { start: glide.time_until(start), end: glide.time_until(end) }
+  frame_end = glide.time_until(frame.end)
+  (first, after_last) = hops.visible_during(lit, @across, @up) else return
 
-  // Times count from the start of the glide, so that they stay precise however late the clock is.
-  (first_time, last_time) = (F64(start - glide.start), F64(end - glide.start))
-  frame_end = F64(frame.end - glide.start)
+  power = @power_for(glide)
+  for hop in first..after_last {
+    stay = hops.time_on(hop, lit)
+    duration = stay.end - stay.start
+    if duration <= 0.0 { continue }  // Rounding brought in a hop from a neighboring frame.
 
-  // A line may run far off the screen, so only the spots that can touch it are visited.
-  (enters_x, leaves_x) = @across.visible_part(from_x, to_x)
-  (enters_y, leaves_y) = @up.visible_part(from_y, to_y)
-  first = max(first_time / time_per_spot, max(enters_x, enters_y) * spots).floor()
-  last = min(min(last_time / time_per_spot, min(leaves_x, leaves_y) * spots).ceil(), spots)
-  if first >= last { return }
-
-  // A line's time was rounded up to a nanosecond, so it's dimmed to give its exact time's light.
-  shortest = exact_travel_time(glide.from, glide.to, glide.draw_speed)
-  dimming = max(shortest, F64(glide.command.duration)) / F64(glide.end - glide.start)
-  power = @settings.power_at(glide.draw_speed) * F64(glide.command.intensity) / 255.0 * dimming
-  for spot in spot_number(first)..spot_number(last) {
-    leaves_at = min(F64(spot + 1) * time_per_spot, last_time)
-    duration = leaves_at - max(F64(spot) * time_per_spot, first_time)
-    if duration <= 0.0 { continue }  // Rounding brought in a spot from a neighboring frame.
-
-    way = (F64(spot) + 0.5) / spots
-    pulse = @pulse(power, duration, frame_end - leaves_at, frame)
-    @stamp(from_x + way * (to_x - from_x), from_y + way * (to_y - from_y), pulse)
+    pulse = @pulse(power, duration, frame_end - stay.end, frame)
+    (x, y) = hops.place_of(hop)
+    @stamp(x, y, pulse)
   }
 }
 
-// The length is in standard deviations, and the duration in dwells.
-fn spots_in_line(length: F64, duration: F64) -> F64 {
-  wanted = duration.clamp(length / widest_spacing, length / closest_spacing)
-  max(wanted.ceil(), 1.0)
-}
-
-fn spot_number(whole: F64) -> Int {
-  whole.to_int() else panic("the longest line has fewer than 2^53 spots")
+// The charge that the beam delivers in each nanosecond of a glide.
+fn Screen.power_for(self, glide: Glide) -> F64 {
+  // A line's time was rounded up to a nanosecond, so it's dimmed to give its exact time's light.
+  dimming = glide.exact_time() / glide.time_until(glide.end)
+  @settings.power_at(glide.draw_speed) * F64(glide.command.intensity) / 255.0 * dimming
 }
 
 // What the beam adds by shining for `duration`, until `time_left` before the end of the frame.

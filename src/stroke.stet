@@ -1,7 +1,7 @@
 // The timed strokes of the beam that carry out a player's commands.
 
 import ./command { Action, CheckedCommand }
-import ./travel { Nanoseconds, Point, Speed, can_travel, travel_time }
+import ./travel { Nanoseconds, Point, Speed, can_travel, exact_travel_time, travel_time }
 
 pub data Speeds { draw: Speed, move: Speed }
 
@@ -27,6 +27,15 @@ pub data Glide {
   start: Nanoseconds,
   end: Nanoseconds,
 } where start < end
+
+// The nanoseconds from its start to `time`. Counting from there keeps a float precise, however late
+// the clock is.
+pub fn Glide.time_until(self, time: Nanoseconds) -> F64 { F64(time - @start) }
+
+// How long it would shine, if its time weren't rounded up to a nanosecond.
+pub fn Glide.exact_time(self) -> F64 {
+  max(exact_travel_time(@from, @to, @draw_speed), F64(@command.duration))
+}
 
 pub spec fn Glide.is_lit_part_of(self, stroke: Stroke) -> Bool {
   command = stroke.command
