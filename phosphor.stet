@@ -1,7 +1,10 @@
 // Simulates the moving beam and the fading glow of an early line-drawing display. The player
 // submits timed commands, and advances the display to the end of each of its own frames.
 
-import ./src/beam { Beam }
+// This has the terms of `Display.advance`'s claims.
+part src/frame_rules
+
+import ./src/beam { Beam, Trace }
 import ./src/command { BadCommand, Command }
 import ./src/pen { Hit, Pen }
 import ./src/screen { Frame, Light, Screen }
@@ -183,114 +186,37 @@ export fn Display.free_at(self) -> Int {
 
 // Runs one frame, from the end of the last one up to `until`. A refused call changes nothing.
 export fn Display.advance(edit self, until: Int) -> Report fails BadFrame {
-  claim @has_settings_of(old self)
+  // The clock: a frame has to end later than the last.
   claim fails == (until <= old @beam.now)
-  claim if succeeds { @beam.now == until }
-  claim if fails { identical(self, old self) }
+  claim if fails { identical(self, old self) } else { @beam.now == until }
+  claim @has_settings_of(old self)
 
-  // No command goes missing.
+  // The queue: a command leaves it when it's finished, and not before.
+  claim if succeeds { result.counts_every_command(old @beam, @beam) }
   claim if succeeds {
-    result.pending == @beam.queue.size and result.finished + result.pending == old @beam.queue.size
+    drops_just_the_finished(old @beam, @beam, result.finished, until)
   }
 
-  // A stroke stays in the queue, as it was, until it's finished.
-  spec strokes = old @beam.queue.items()
-  claim if succeeds {
-    @beam.queue.items() == strokes[result.finished..]
-      and every i, stroke in strokes { (i < result.finished) == (stroke.end <= until) }
-  }
-
-  claim if succeeds {
-    @beam.finished == old @beam.finished + strokes[..result.finished]
-  }
-
-  // The screen fades once, over just this frame.
+  // The screen: it fades once, and is then exposed to each stroke in turn. Nothing else changes it.
   claim if succeeds { Screen.fade.calls.size == 1 }
-  claim before Screen.fade(screen, span) {
-    identical(screen, old @screen) and span.start == old @beam.now and span.end == until
-  }
-
-  // Then it's exposed to this frame's part of each stroke that has begun, once and in order.
-  claim if succeeds {
-    every i, stroke in strokes { (i < Screen.expose.calls.size) == (stroke.start <= until) }
-  }
-
-  claim before Screen.expose(_, trace, span) {
-    turn = Screen.expose.calls.size
-    turn < strokes.size
-      and trace.is_part_of(strokes[turn], old @beam.now, until)
-      and span.start == old @beam.now
-      and span.end == until
-  }
-
-  // Nothing else changes the screen, between those calls or after them.
+  claim before Screen.fade(screen, _) { identical(screen, old @screen) }
+  claim before Screen.fade(_, span) { is_this_frame(span, old @beam, until) }
+  claim if succeeds { exposes_all_that_began(old @beam, until) }
+  claim before Screen.expose(_, _, span) { is_this_frame(span, old @beam, until) }
+  claim before Screen.expose(_, trace, _) { is_next_trace(trace, old @beam, until) }
   claim before Screen.expose(screen, _, _) { is_as_last_left(screen) }
   claim if succeeds { is_as_last_left(@screen) }
 
+  // Falling behind: the report is exact, and never says that an overload has caught up.
   claim if succeeds { (old @beam).has_lag(result.lag, until) }
+  claim if succeeds { result.is_behind == is_or_was_late(old @beam, until) }
+  claim if succeeds and is_in_overload(old @beam, until) { result.is_behind }
 
-  // It's behind just if a command is late in this frame, or a late one ended shortly before it.
-  spec period = old @beam.refresh_period
-  claim if succeeds {
-    is_late = any stroke in strokes { stroke.is_late_by(until, period) }
-    was_late = any stroke in old @beam.finished {
-      stroke.is_late_by(stroke.end, period) and old @beam.now - stroke.end < 2 * period
-    }
-
-    result.is_behind == (is_late or was_late)
-  }
-
-  // An overload isn't reported as caught up between two pictures. If each takes longer than a
-  // refresh, and the second is due within a refresh of the first one's end, every frame is behind
-  // from the first one's deadline to the second one's end.
-  spec given = old @beam.finished + strokes
-  claim if succeeds {
-    every first in given {
-      every second in given {
-        is_overload = first.end - first.command.due > period
-          and second.end - second.command.due > period
-          and second.command.due - first.end <= period
-        if is_overload and until > first.command.due + period and old @beam.now < second.end {
-          result.is_behind
-        }
-      }
-    }
-  }
-
-  // There's no false alarm: some command really was late, and recently.
-  claim if succeeds and result.is_behind {
-    any stroke in given {
-      min(stroke.end, until) - stroke.command.due > period
-        and (old @beam.now <= stroke.end or old @beam.now - stroke.end < 2 * period)
-    }
-  }
-
-  // The frame gets just the coming hits that are before its end, in order.
-  claim if succeeds {
-    every hit in @pen.hits {
-      old @beam.now <= hit.time < until and (old self).coming_hit(hit.number) == hit
-    }
-  }
-
-  claim if succeeds {
-    every number: Int {
-      if (old self).coming_hit(number) is some(hit) and hit.time < until { @pen.hits.has(hit) }
-    }
-  }
-
-  // The others are still coming, just as they were. So where a frame ends changes no hit.
-  claim if succeeds {
-    every number: Int {
-      coming = (old self).coming_hit(number)
-      @coming_hit(number) == if coming is some(hit) and hit.time >= until { coming } else { none }
-    }
-  }
-
-  // No command gets a second hit, or one after a later command's, wherever the pen goes.
+  // The pen: each hit comes once, in the frame that has its time.
+  claim if succeeds { @has_just_the_hits_due(old self, until) }
+  claim every number: Int { fails or @keeps_later_hit(old self, number, until) }
+  claim if succeeds { @has_only_new_hits(old self) }
   claim @pen.view == old @pen.view and @pen.first_unseen >= old @pen.first_unseen
-  claim if succeeds {
-    every hit in @pen.hits { old @pen.first_unseen <= hit.number < @pen.first_unseen }
-  }
 
   if until <= @beam.now { fail :not_later }
 
@@ -302,24 +228,12 @@ export fn Display.advance(edit self, until: Int) -> Report fails BadFrame {
   @screen.fade(frame)
   for trace in @beam.advance(until) { @screen.expose(trace, frame) }
 
-  prove every number: Int {
-    coming = (old self).coming_hit(number)
-    @coming_hit(number) == if coming is some(hit) and hit.time >= until { coming } else { none }
-  } by {
+  prove every number: Int { @keeps_later_hit(old self, number, until) } by {
     @pen.later_hit_keeps(@beam, old @pen, old @beam, number)
   }
 
   pending = @beam.queue.size
   Report { finished: waiting - pending, pending, lag, is_behind }
-}
-
-// Whether the screen is just as the latest exposure left it, or the fade if there was none.
-spec fn is_as_last_left(screen: Screen) -> Bool {
-  if Screen.expose called {
-    last Screen.expose(left) returned _ and identical(left, screen)
-  } else {
-    last Screen.fade(left) returned _ and identical(left, screen)
-  }
 }
 
 // Writes the average light of each pixel over the last frame, row by row from the top left.
