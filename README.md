@@ -1,22 +1,21 @@
 # Phosphor
 
-A library for C that simulates the moving beam and the fading glow of an early line-drawing display, so that preserved software flickers, trails and brightens as it once did.
+Phosphor is a library for C that simulates the moving beam and the fading glow of an early line-drawing display. With it, preserved software flickers, trails and brightens as it once did.
 
-Your player keeps the emulation and the window, and submits timed commands. The library steers a beam of limited speed, deposits light along its path, and fades a fast and a slow glow separately. For each of your frames it gives the average image, and says whether drawing has fallen behind. It also has a light pen, which tells you which commands were drawn under it.
+Your program, the *player*, keeps the emulation and the window. It gives the library timed drawing commands, and gets back images and a report of whether drawing has fallen behind. The library also has a light pen.
 
-## Build it, and run the demo
+## The terms
 
-    stet release phosphor.stet --lib c -o dist/c
-    cc -O2 -iquote dist/c hosts/c/player.c dist/c/libphosphor.a -pthread -lm -o dist/player
-    mkdir -p dist/frames && dist/player dist/frames
+- The *grid* is the old display's coordinates, with the origin at the bottom left, where the beam starts. It's stretched to fill your image, whose rows run from the top left.
+- A *command* sends the beam to a grid point, no earlier than the time that it's `due`. Times are in nanoseconds since the display was made.
+- A *picture* is all the commands that the old software sends to draw its screen once.
+- A *refresh* is the time that the software allows for one picture, 1/60 s by default. A picture that takes longer flickers.
+- A *frame* is the time that one image on your own monitor covers. That image is the average light over the frame.
+- The *spot* is the patch that the beam lights. It leaves a fast and a slow *glow*, which fade separately.
 
-The demo flies two ships around a sun, picks one with the light pen, overloads the beam for a second, and saves twelve PPM images. It prints:
+## A first program
 
-    frame 28: the pen picked the inner ship at (512, 705)
-    frame 122: falling behind
-    frame 185: caught up
-
-## Call it
+This is hosts/c/example.c. It draws one line, runs one frame and reads the image.
 
 ```c
 #include <stdio.h>
@@ -49,199 +48,147 @@ int main(void) {
 }
 ```
 
-The header, dist/c/phosphor.h, describes every setting, field and refusal.
+From the project's folder, build the library, which can take a minute or two:
 
-- **Commands.** A `move` goes to its target in the dark, and a `line` draws its way there. Either can be slowed by a `duration`, which makes a line brighter: it gives the light of its length over `draw_speed`, or of its `duration` if that's longer, however fast the beam is. A `dot` goes there in the dark and then shines for its `duration`. Submit a frame's commands before you advance over it, in the order of their times.
-- **Refusals.** If any command is bad, its whole batch is refused, and nothing changes. The refusal gives the position of the first bad command, and a reason. An `action` that isn't one of the three is refused as `unknown_action`, whatever else is wrong with that command.
-- **Images.** `read_pixels` gives sRGB as 0xAARRGGBB, ready for a window. `read_light` gives linear floats with no upper limit, for your own bloom or HDR. A window can't show all of a bright flash (see "Frame rates and your window").
-- **Falling behind.** A command is *late* once it has been unfinished for more than one refresh period after it was due. A frame is behind if a command was late during it, or if it begins less than two refresh periods after a late command ended. That keeps `is_behind` on through a steady overload, and means that a frame can be behind with a `lag` of 0. Give all of a picture's commands the same `due`, or you may not be told that it took longer than a refresh.
-- **Pacing.** Nothing is dropped, so the queue grows for as long as you outrun the beam. To avoid that, hold your emulated machine until `free_at`, as the demo does.
-- **Memory.** It follows what's still waiting. Once 30 frames in a row have begun with the queue under a quarter of the size that it grew to, the spare room is freed. So ten million commands take 1.5 GB, and sixty frames after they're drawn the process is within a few MB of where it began. The frame that frees that much has taken 0.25 s. After several backlogs, glibc's `malloc` has kept up to 60 MB of what was freed, for reuse.
-- **Threads.** Use a display from one thread at a time. Displays share nothing.
-
-## Change the beam's speeds
-
-Set the drawing and the moving speed together, between frames and as often as you like. In the program above, put this before the commands are submitted:
-
-```c
-// Your slider is at four times the original speeds. To turn it back, pass the original ones.
-phosphor_NothingOrBadSetting changed =
-    phosphor_Display_set_speeds(display, 4 * settings.draw_speed, 4 * settings.move_speed);
-if (changed.kind != phosphor_NothingOrBadSetting_ok) return 1;
+```sh
+stet release phosphor.stet --lib c -o dist/c
 ```
 
-- **It applies to the commands that you submit afterward.** Those that you've already submitted keep their time and their light, even if they aren't due yet, so `free_at` and `next_hit` stay true. If you hold your machine until `free_at`, the change shows in its next picture. If you've let a backlog build up, that's drawn at the old speeds first.
-- **Give a slider a floor.** A picture that's submitted at a very low speed holds the beam until it's drawn, and turning the speed back up doesn't hurry it. At a drawing speed of 1,000, 40 lines of 1,000 units take 40 seconds, and at a speed of 1 they take 11 hours. The only way out is a new display.
-- **Dots get brighter in proportion to the drawing speed.** A line at full speed gives the same total light at any speed, so a faster beam is a stronger one. At four times the drawing speed, a dot gives four times the light, and so does a line that was already slowed by its `duration`. The moving speed doesn't change a command's light.
-- **Speeds are refused as a new display would refuse them,** along with this one's other settings: as `speed` if either is below 1, or else as `too_bright`. Neither speed changes then.
-- **All else carries on:** the clock, the glow, the pen and the commands' numbers. The last frame's image and hits can still be read.
+Then compile the program and run it:
 
-## Use the light pen
-
-The pen begins lifted. Hold it, move it or lift it between frames, with effect from the end of the last one. It sees a command while the beam's center is lit, on the screen, and in the pen's circle or on its rim. It never sees afterglow, and no line is too fast for it.
-
-A *hit* is the first moment at which it sees a command, so a command has one at most. It gives the command's `number`, the `time` rounded down to a nanosecond, and the nearest grid point. Accepted commands are numbered from 0, so count them as you submit them. A refused batch uses no numbers.
-
-In the program above, put this before the frame is advanced:
-
-```c
-// The center is a grid point, and the radius is at least 1. phosphor_Display_lift_pen lifts it.
-if (phosphor_Display_hold_pen(display, 500, 400, 10).kind != phosphor_NothingOrBadPen_ok) return 1;
-
-// If your machine can't wait for the frame, ask for the next hit of command 1 or a later one.
-phosphor_HitOrNone coming = phosphor_Display_next_hit(display, 1);
-if (coming.is_some) printf("a hit is coming at %lld ns\n", (long long)coming.value.time);
+```sh
+cc -O2 -iquote dist/c hosts/c/example.c dist/c/libphosphor.a -pthread -lm -o dist/example
+dist/example
 ```
 
-And put this after it, with stdlib.h included:
+It prints:
 
-```c
-size_t count = phosphor_Display_hit_count(display);
-phosphor_MutableHitSlice hits = {calloc(count, sizeof(phosphor_Hit)), count};
-if (count > 0 && !hits.data) return 1;
-if (phosphor_Display_read_hits(display, hits).kind != phosphor_NothingOrBadBuffer_ok) return 1;
-for (size_t i = 0; i < count; i++) {
-  phosphor_Hit hit = hits.data[i];
-  printf("command %lld at (%d, %d)\n", (long long)hit.number, hit.x, hit.y);  // 1 at (492, 394)
-}
-free(hits.data);
+```text
+2 drawn, on time
 ```
 
-A frame's hits stay the same until the next frame. Asking ahead changes nothing, and holds for as long as you leave the pen as it is. Its answer may be for a later command than the one that you named, and its time may be frames away.
+The header, dist/c/phosphor.h, describes every call, setting and refusal.
 
-**From a mouse to the grid.** The grid is stretched to fill the image, and its rows count from the bottom. So the pixel at `column` and `row`, counted from the image's top left, shows this grid point (hosts/c/mouse.h). If you scale the image to fit a window, undo that first.
+## The demo
 
-```c
-int32_t x = floor((column + 0.5) * settings.grid_width / settings.image_width);
-int32_t y = floor((settings.image_height - (row + 0.5)) * settings.grid_height / settings.image_height);
+The demo flies two ships around a sun, picks one with the light pen, and overloads the beam for a second. It saves twelve PPM images in dist/frames.
+
+```sh
+cc -O2 -iquote dist/c hosts/c/player.c dist/c/libphosphor.a -pthread -lm -o dist/player
+mkdir -p dist/frames && dist/player dist/frames
 ```
 
-## Widen the spot for a finer grid or a smaller image
+```text
+frame 28: the pen picked the inner ship at (512, 705)
+frame 122: falling behind
+frame 185: caught up
+```
 
-`spot_width` is in grid units, but no spot is drawn less than 1.42 pixels wide. A narrower one is spread to that and keeps its total light, so **a line's middle is dimmer than the `brightness` that you set.** With the default spot, it has 35% of it on a grid of 4,096 both ways, and 65% in an image of 512 both ways.
+## Using it
 
-To avoid that, make `spot_width` at least 1.42 times the greater of `grid_width / image_width` and `grid_height / image_height`. The default spot is 2 pixels wide, which takes a `spot_width` of 8 on that grid, and 4 in that image.
+**Commands.** A `move` goes to its target in the dark, and a `line` draws its way there. A `duration` can slow either down, which makes a line brighter. A `dot` goes there in the dark, and then shines for its `duration`. Submit a frame's commands in the order of their times, before you advance over it. If one is bad, its whole batch is refused.
 
-A pixel also shows less if the line misses its center, which only a wider spot helps:
+**Images.** `read_pixels` gives sRGB as 0xAARRGGBB, ready for a window. `read_light` gives linear floats with no upper limit, for your own bloom or HDR.
 
-| The spot's width, in pixels | Share of `brightness` on a row of pixels | In each of two rows, halfway between them |
+**Falling behind.** A command is *late* once it has been unfinished for more than a refresh after it was due. A frame is *behind* if a command was late in it, or less than two refreshes before it began. Give all of a picture's commands the same `due`, or you may not be told that it took too long.
+
+**Changing speeds.** `set_speeds` sets the drawing and the moving speed for the commands that you submit afterward. A line at full speed gives the same light at any speed, so a faster beam is a stronger one. Dots, and lines that a `duration` slows, get brighter in proportion to the drawing speed.
+
+**The light pen.** It begins lifted, and you hold, move or lift it between frames. It sees a command while the beam's center is lit, on the screen, and in the pen's circle or on its rim. It never sees afterglow. A *hit* is the first moment at which it sees a command, and gives the command's number, the time and the nearest grid point. Accepted commands are numbered from 0. Read a frame's hits with `read_hits`, or ask `next_hit` ahead about the commands that you've submitted. To turn a mouse's place into a grid point, undo any scaling of the image, and then use hosts/c/mouse.h.
+
+hosts/c/pen_example.c is a whole program that changes the speeds and uses the pen:
+
+```sh
+cc -O2 -iquote dist/c hosts/c/pen_example.c dist/c/libphosphor.a -pthread -lm -o dist/pen_example
+dist/pen_example
+```
+
+```text
+a hit is coming at 131339 ns
+command 1 was hit at (492, 394)
+```
+
+## Limits
+
+### A display
+
+- **Only the speeds can change.** If your window changes size, scale the image.
+- **An image is up to 16,384 pixels each way,** and takes 32 bytes for each pixel. The clock lasts 292 years. The pen's radius is anything from 1 up.
+- **Use a display from one thread at a time.** Displays share nothing.
+- **A lack of memory ends the process,** and so would a failed check of an index or a sum, though no test trips one. Inside `phosphor_TRY` (see phosphor_rt.h) you lose only the display.
+
+### The queue
+
+- **It grows for as long as you outrun the beam,** since nothing is dropped. To avoid that, hold your emulated machine until `free_at`, as the demo does.
+- **It can't be cleared or hurried.** To reset or rewind your machine, make a new display. Give a speed slider a floor, since 40 lines of 1,000 units that were submitted at a speed of 1 hold the beam for 11 hours.
+- **Ten million waiting commands take 1.5 GB.** Spare room is freed once the queue has been under a quarter of its peak for 30 frames. Freeing that much has stalled a frame for 0.25 s, and glibc's `malloc` has kept up to 60 MB after several backlogs.
+
+### Time for a frame
+
+**Even the default image may not fit in a frame of 16.7 ms.** These times were seen on one server core, with the beam always lit, and include `read_pixels`. They vary a lot between runs.
+
+| Image | Drawing speed, in grid units a second | A frame has taken |
 |-|-|-|
-| 0.5 | 35% | 25% |
-| 1 | 71% | 50% |
-| 1.42 | 100% | 71% |
-| 2 (the default) | 100% | 84% |
-| 4 | 100% | 96% |
+| 1024 × 1024 (the default) | 1 million (the default) | 8 to 36 ms |
+| 1024 × 1024 | 5 million | 26 to 84 ms |
+| 2160 × 2160 | 1 million | 28 to 125 ms |
 
-## Frame rates and your window
+If that's too slow, ask for a smaller image and scale it up, as you'll have to for a 4K window. To measure your own machine, run this a few times:
 
-No monitor can outshine its white. So in each color of a pixel, `read_pixels` shows a light of up to 0.5 as it is, and a greater light L as 1 − 1/(4L), which keeps crossing lines brighter. It then encodes that as sRGB, to within one step.
-
-- **The linear image always keeps its light,** at any frame rate.
-- **The window's pixels keep it while no frame's light passes 0.5,** apart from rounding. That's the light in one frame, and not `brightness`: at 240 frames a second, a short glow that's refreshed at 60 Hz puts four times its brightness into one frame of every four.
-- **A brighter flash, such as a default line's, loses some on a faster monitor.** The middle of that line averages 0.86 in blue at 60 frames a second, 0.78 at 144 and 0.67 at 240, and its green falls from 0.86 to 0.84.
-
-## Speed
-
-**Even the default image may not fit in a frame,** which is 16.7 ms at 60 frames a second. The time varies a lot, between machines and between runs on one. These are the ranges that have been seen on one server core, with the default spot and a beam that's lit all the time. They include `read_pixels`.
-
-| Image | Beam, in grid units a second | One frame of 1/60 s has taken |
-|-|-|-|
-| 1024 × 1024 (the default) | 1 million (the default) | 8 to 35 ms |
-| 1024 × 1024 | 5 million | 26 to 74 ms |
-| 2160 × 2160 | 1 million | 28 to 121 ms |
-
-So measure your own machine, a few times over:
-
-    stet release phosphor.stet --lib c -o dist/c
     cc -O2 -iquote dist/c hosts/c/load.c dist/c/libphosphor.a -pthread -lm -o dist/load
     dist/load
 
-It prints the time of a frame for each size and speed, and the first two lines are for the defaults, with long lines and with short ones. If a frame takes too long, ask for a smaller image and scale it up, as you'll have to for a 4K window. A display takes 32 bytes for each pixel.
+**A wide spot can stall your player,** since even the shortest line lights all of it. `dist/load spots` measures all but the last of these rows.
 
-**A wide spot can stall your player,** far beyond that table. Even the shortest line or dot lights the whole spot, so its time grows with the square of the spot's width in pixels. A long line's grows about in proportion. These are for the default image and speeds, and `dist/load spots` measures all but the last row.
-
-| `spot_width`, which here is also pixels | A frame of 16,000 lines of one unit has taken | One of 20 lines of 800 units |
+| The spot's width, in pixels | A frame of 16,000 lines of one unit | A frame of 20 lines of 800 units |
 |-|-|-|
 | 2 (the default) | 18 to 28 ms | 15 to 20 ms |
 | 8 | 25 to 35 ms | 16 to 22 ms |
 | 32 | 0.2 to 0.5 s | 35 to 58 ms |
 | 128 | 5 to 6 s | 0.2 s |
-| 1,024 (the widest) | 34 to 66 s | 0.4 s |
+| 1,024 | 34 to 66 s | 0.4 s |
 
-Only the width in pixels counts, so a spot of 8 on a grid of 4,096 is as quick as the default one.
+A held pen adds about 50 to 100 ns for each command that it misses, and a few microseconds for each hit. `next_hit` takes that for each command from the one that you name up to its answer.
 
-A lifted pen adds nothing that could be measured. A held one has added about 50 to 100 ns for each command that it misses, and up to 2 µs for each hit. `next_hit` takes that for each command from the one that you name up to its answer, however many are waiting before it.
+### Brightness
 
-## How exact the light is
+**A narrow spot dims a line's middle.** `spot_width` is in grid units, and a spot under 1.42 pixels wide is spread to that, with the same total light. So with the default spot, a line's middle has 35% of the `brightness` that you set on a grid of 4,096, and 65% in an image of 512. To avoid that, make `spot_width` at least 1.42 times the greater of `grid_width / image_width` and `grid_height / image_height`.
 
-These figures are tested, and not proved. They compare one glow of a stroke on the screen with a plain integral along its path, and give the worst pixel's error as a share of that frame's brightest pixel (tests/light_integral.tests).
+A line that runs between two rows of pixels also shows less in each. That's 71% with a spot of 1.42 pixels, 84% with the default of 2, and 96% with one of 4.
 
-A line is drawn in hops of up to a quarter of the spot's width. Call a time *brief* if it's under 1 ms, and also too short for the beam to move by the spot's width. That's 2 µs by default, at full speed.
+**A window loses some of a bright flash.** In each color, `read_pixels` shows a light of up to 0.5 as it is, and a greater light L as 1 − 1/(4L), where 1 is the most that a monitor gives. A shorter frame has a brighter flash, so a faster monitor loses more. A default line's blue averages 0.86 at 60 frames a second, 0.78 at 144 and 0.67 at 240. `read_light` loses nothing.
+
+### Accuracy
+
+A line is drawn in *hops*, which are steps of up to a quarter of the spot's width. Call a time *brief* if it's under 1 ms, and too short for the beam to move by the spot's width. That's 2 µs by default. The table gives the worst pixel's error in one glow of one command, as a share of the frame's brightest pixel.
 
 | What a frame shows | It's within |
 |-|-|
 | A dot | 1% |
 | A line that was being drawn for more than a brief part of this frame | 3% |
 | A line that began more than a brief time ago, in a glow whose decay isn't brief | 3% |
-| Any other line, such as one that began just as the frame ended. Its light may be half a hop out of place | 40% |
-
-Your frame rate doesn't change how much light `read_light` gives, and nor does cutting a dot into many short ones. Both are tested to a millionth, with decays of any length (tests/rounding.tests).
+| Any other line, such as one that began just as the frame ended | 40% |
 
 ## What's proved
 
-These are about calls that return, and don't rule out the failures at run time that are described below. They say when the beam shines, and for which command. That drawing and fading then give the right light, or any at all, is only tested.
+The compiler proves these for every call that returns. They say when the beam shines, and for which command, but not how much light that gives.
 
-**Commands**
-
-- Each accepted command joins the queue once, in order.
-- A batch is refused just if it has an unknown action or a negative time, goes backward or would outlast the clock. The refusal changes nothing, and names the first bad command and a fault that it has. If its action is unknown, that's the fault that's named.
-- The beam does one command at a time. Each starts where the last ended, as soon as it's submitted and due and the beam is free. It takes just as long as its duration and its speed limit call for, rounded up to a nanosecond.
-- `free_at` is when the last command in the queue will end, or the end of the last frame if that's later. So it's never in the past.
-
-**Frames and images**
-
-- A frame gets exactly the part of each command's time that falls inside it. A command that's cut short carries on from the same nanosecond, and leaves the queue only when it's finished. So giving memory back never loses, repeats or reorders a command. That any is given back is only tested.
-- A frame fades the screen once, and then draws each lit part once, in order. Nothing else changes the screen, however busy or late the picture is.
-- A move, a command of intensity 0 or the way to a dot leaves the screen as it was.
-- `read_light` and `read_pixels` refuse a buffer just if the image doesn't fit it, or its rows would overlap. They write every pixel in its place, and nothing else. A pixel's light is the sum of both glows, each in its own color. Turning it into sRGB is only tested.
-
-**Falling behind**
-
-- A frame is behind just if a command was late in it, or a late one ended less than two refresh periods before it began. Its lag, and its counts of finished and pending commands, are exact.
-- An overload isn't reported as caught up. Say that two pictures each have one `due` and take longer than a refresh, and the second is due within a refresh of the first one's end. Once you've submitted both, every frame is behind from when the first is late until the second ends.
-
-**The pen**
-
-- A command has a hit coming just if the pen is held, the command hasn't had one, and its lit beam will be on the screen and in the circle. The hit's time is the first such moment from the end of the last frame on, rounded down. That holds for any coordinates, radius, times and speeds, with no overflow. Which grid point a hit gives is only tested.
-- A frame gets just the coming hits whose times are in it, in order, and the rest are still to come. So your frame rate doesn't change a still pen's hits, so long as you submit each command before you advance past its `due`.
-- No command gets a second hit, wherever the pen goes.
-- `next_hit` gives the first coming hit from the command that you name or a later one. You then get just that hit, unless you change the pen. An answer of none covers only the commands that you've submitted so far.
-- Holding or lifting the pen changes neither the beam, the screen nor the last frame's hits, and the rules above hold wherever the pen is. A radius is refused just if it's below 1.
-- `read_hits` refuses a buffer just if the hits don't fit, and writes nothing but them.
-
-**Settings and speeds**
-
-- A display has the image size, the speeds and the refresh period that you gave it. No call changes a setting, except that `set_speeds` sets both speeds.
-- `set_speeds` refuses just what a new display would, for the same reason. Which settings those are is only tested.
-- A change that's refused, or that's to the speeds that you already have, changes nothing. Any other leaves the clock, the queue, the screen, the pen, `free_at` and every coming hit as they were.
-- A command is timed and drawn with the speeds that were set when you submitted it.
+- **Commands.** Each accepted command joins the queue once, in order. A batch is refused just if it has an unknown action or a negative time, goes backward or would outlast the clock. A refusal changes nothing. It names the first bad command and a fault that it has, which is its action if that's unknown.
+- **The beam.** A command starts where the last one ended, as soon as it's submitted and due and the beam is free. It takes just as long as its duration and its speed call for, rounded up to a nanosecond. `free_at` is when the last command ends, or the end of the last frame if that's later.
+- **Frames.** A frame fades the screen once, and then draws just the lit part of each command that falls in it, once and in order. A command that's cut short carries on from the same nanosecond, and leaves the queue only when it's finished. A beam that's switched off leaves the screen as it was.
+- **Falling behind.** A frame's report is exact. If two pictures each have one `due` and take longer than a refresh, and the second is due within a refresh of the first one's end, you aren't told in between that drawing has caught up, so long as you've submitted both.
+- **The pen.** A command gets a hit just if the pen sees it, and never a second one. The hit has the first such time, rounded down, and comes in order in the frame that has that time. `next_hit` gives the first hit that's coming from the command that you name or a later one, and that's the hit you get unless you change the pen. Moving the pen changes neither the beam nor the screen.
+- **Speeds.** A command is timed and drawn with the speeds at which it was submitted. `set_speeds` refuses just what a new display would, for the same reason, and changes nothing but the speeds. No other call changes a setting.
+- **Buffers.** A buffer is refused just if it's too small or its rows would overlap. Otherwise each pixel or hit is written in its place, and nothing else is. A pixel's light is the sum of both glows, each in its own color.
 
 ## What's only tested
 
-- The light itself: its place, brightness, fading and flicker, and how the settings give the spot, the beam's power and the glows' colors. Besides the figures above, drawings of several commands, which may leave the screen, are compared with a simulation of each nanosecond. That's on one small display, in frames that end after the drawing does. On that display, any short frames have to average out to one long one.
-- That a window keeps a dim picture's light at any frame rate, to within a step of sRGB in each frame (tests/window.tests).
-- That a line gives the light of its exact time, and a straight stroke the same light however it's cut into lines. Both are tested to a millionth, at drawing speeds from 1 to `INT64_MAX` (tests/fast_lines.tests).
-- That after a change of speeds, a picture adds the light that it would on a display that was made with them, to a millionth, even behind a backlog (tests/speeds.tests). A straight stroke also keeps its light if the speeds change between its lines.
-- That every stroke's light adds up: for each of 3,000 dashes, from on time to years late, and for 3 million strokes together.
-- That every pixel of a 1920 × 1200 image is lit and fades.
-- That a narrow spot keeps its total light, and how much it dims a line's middle (tests/narrow_spot.tests).
-- That a hit's grid point is the nearest to the beam. Whole hits are compared with an exact model, on small grids and at extreme sizes, beside a display with no pen whose images and reports have to be the same (tests/pen_model.tests).
-- That a frame can have a million hits, and that asking about the newest command is as quick with a million waiting as with ten (hosts/c/tests.c).
-- That memory follows what's waiting, after ten million lines and after a hundred backlogs of other shapes, and that steady pictures keep their room (test/memory.sh, which needs Linux and 2 GB).
-- Which settings are accepted, and which are refused.
-- That no value in a command ends the process. 100,000 batches with any value in any field are refused as a model says, or else drawn under the pen (hosts/c/damaged.c).
-- The C interface and the demo (test/hosts.sh), and that the released header lists its claims as proved, and no call that stops for a bad argument (test/header.sh).
+- **The light itself is only tested:** its place, brightness, fading and flicker, the figures for brightness and accuracy above, and turning it into sRGB. It's compared with an integral along each line, and with a simulation of each nanosecond.
+- **Total light is tested to a millionth** at different frame rates, with a line or a dot cut into many, and after a change of speeds. A window is tested to keep a dim picture's light, to within a step of sRGB in each frame.
+- **A hit's grid point is tested** against an exact model.
+- **Which settings are refused is only tested,** and so is the rule that no value in a command ends the process.
+- **Giving memory back is only tested,** as are the C interface, the demo and this page's examples.
 
-## What's checked at run time
+## Working on it
 
-Some indexes and sums are checked at run time, and tests with extreme settings and commands trip none of them. A failed check or a lack of memory ends the process, unless the call is inside `phosphor_TRY` (see phosphor_rt.h). Even then, the display and its queue are lost.
+Run `stet prove --thorough` for the proofs, and `stet test --thorough --scripts` for the tests, which need Linux and 2 GB. The calls and their claims are in phosphor.stet, and the rest of the library is in src/. Each file in tests/ is named for its subject, and the scripts in test/ run the C programs in hosts/c/. NOTES.md has the rules that must always hold.
