@@ -142,10 +142,10 @@ If that's too slow, ask for a smaller image and scale it up, as you'll have to f
 
 | The spot's width, in pixels | A frame of 16,000 lines of one unit | A frame of 20 lines of 800 units |
 |-|-|-|
-| 2 (the default) | 18 to 28 ms | 15 to 20 ms |
-| 8 | 25 to 35 ms | 16 to 22 ms |
+| 2 (the default) | 18 to 28 ms | 15 to 21 ms |
+| 8 | 25 to 42 ms | 16 to 29 ms |
 | 32 | 0.2 to 0.5 s | 35 to 58 ms |
-| 128 | 5 to 6 s | 0.2 s |
+| 128 | 5 to 7 s | 0.2 to 0.3 s |
 | 1,024 | 34 to 66 s | 0.4 s |
 
 A held pen adds about 50 to 100 ns for each command that it misses, and a few microseconds for each hit. `next_hit` takes that for each command from the one that you name up to its answer.
